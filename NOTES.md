@@ -1,0 +1,19 @@
+# Notes
+
+## Open questions
+- **How are older checkpoints thinned?** SPEC.md doesn't say. A divergence is as likely to be early
+  as late, so the older ones stay evenly spaced, and their spacing doubles when they no longer fit.
+  A quarter of the budget keeps every one of the latest steps.
+- **Does a difference count if it heals before the next checkpoint?** It does here. So a recorder
+  has to be given every step, and not only those that become checkpoints.
+- **What if only one side marks a field?** The mark is part of the state, so that's a difference.
+  An ignored field counts as missing, and an unordered collection isn't the same as a list.
+
+## Rules that must always hold
+1. A recording never has more checkpoints than its budget.
+2. Runs of equal length, with the same budget, keep the same checkpoints.
+3. The order of an unordered field never causes a difference.
+4. The contents of an ignored field never cause a difference.
+5. I'm never told that my runs diverged without being shown values that really differ.
+6. The step that I'm given is the first at which the runs differed, with every field that did.
+7. Each replay that I'm asked for is narrower than the last, so the search ends.

@@ -1,0 +1,3 @@
+// Finds the first step and field at which two supposedly identical runs diverged.
+
+pub module
