@@ -1,0 +1,48 @@
+// Names a place in a state, such as boats[3].speed.
+
+import json
+
+// The last two are ranges of neighbors, which include both ends. Names are in byte order.
+pub type Segment =
+  | field(Text)
+  | item(Size)
+  | fields(first: Text, last: Text)
+  | items(first: Size, last: Size)
+
+pub fn Segment.is_range(self) -> Bool { self is :fields(_, _) | :items(_, _) }
+
+// With no segments, it's the whole state. This package only puts a range at the end.
+pub data Place { segments: List<Segment> = [] }
+
+// Goes one level down. A range isn't a level of the state, so what's picked from one replaces it.
+pub fn Place.then(self, segment: Segment) -> Place {
+  var segments = copy @segments
+  if segments.last() is some(last) and last.is_range() { _ = segments.pop() }
+  segments.push(segment)
+  Place { segments }
+}
+
+Place is Shown {
+  fn text(self) -> Text {
+    if @segments.is_empty() { return "(state)" }
+
+    var out = ""
+    for segment in @segments {
+      dot = if out.is_empty() { "" } else { "." }
+      match segment {
+        :field(name) => out.add("{dot}{name_text(name)}")
+        :item(index) => out.add("[{index}]")
+        :fields(first, last) => out.add("{dot}({name_text(first)} to {name_text(last)})")
+        :items(first, last) => out.add("[{first} to {last}]")
+      }
+    }
+
+    out
+  }
+}
+
+// Quotes a name unless it's one plain word, so that a field named "a.b" can't pass for two.
+pub fn name_text(name: Str) -> Text {
+  is_word = not name.is_empty() and name.bytes.all(c => c.is_letter() or c.is_digit() or c == '_')
+  if is_word { name } else { json.quote(name) }
+}

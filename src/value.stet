@@ -1,0 +1,109 @@
+// A simulation's state at one step, and what it means for two states to be the same.
+
+import codec
+import json
+import ./place { name_text }
+
+pub type Value =
+  | nothing
+  | bool(Bool)
+  | int(Int)
+  | unsigned(u64)
+  // Floats are compared by their bits, so 0.0 isn't -0.0. Every NaN is the same.
+  | float(F64)
+  | text(Text)
+  | bytes(List<u8>)
+  | list(List<Value>)
+  // Fields are matched by name, whatever their order.
+  | record(List<(Text, Value)>)
+  // The order of these items doesn't count, but the number of copies of each does.
+  | unordered(List<Value>)
+  // This counts as missing, though in a list it still takes up a position.
+  | ignored(Value)
+
+// Whether two values are the same, apart from what's unordered or ignored. It uses no hashes.
+pub fn Value.is_same_as(self, other: Value) -> Bool {
+  canonical_text(self) == canonical_text(other)
+}
+
+Value is Shown {
+  fn text(self) -> Text { canonical_text(self) }
+}
+
+// This defines sameness, so it has to show all that counts in a value, and nothing else.
+fn canonical_text(value: Value) -> Text {
+  match value {
+    :nothing => "nothing"
+    :bool(flag) => "{flag}"
+    :int(number) => "{number}"
+    :unsigned(number) => "0x{number.hex(16)}"
+    :float(number) => float_text(number)
+    :text(text) => json.quote(text)
+    :bytes(bytes) => "bytes({codec.hex(bytes)})"
+    :list(items) => {
+      end = items.find_last_where(item => item is not :ignored(_)).map(last => last + 1) else 0
+      "[{items[..end].map(item => canonical_text(item)).join(", ")}]"
+    }
+    :record(fields) => {
+      texts = fields.filter_map(((name, field)) => {
+        if field is :ignored(_) { none } else { "{name_text(name)}: {canonical_text(field)}" }
+      })
+
+      "\{{texts.sorted().join(", ")}}"
+    }
+    :unordered(items) => {
+      texts =
+        items.filter_map(item => if item is :ignored(_) { none } else { canonical_text(item) })
+      "unordered({texts.sorted().join(", ")})"
+    }
+    :ignored(_) => "ignored"
+  }
+}
+
+// Keeps the sign of a zero, and can't be mistaken for an integer.
+fn float_text(number: F64) -> Text {
+  if number == 0.0 {
+    return if number.bits() == 0 { "0.0" } else { "-0.0" }
+  }
+
+  text = "{number}"
+  if text.bytes.all(c => c.is_digit() or c == '-') { "{text}.0" } else { text }
+}
+
+// Finds a name that one record gives to two fields, since those couldn't be told apart.
+pub fn repeated_name(value: Value) -> Text? {
+  match value {
+    :list(items) | :unordered(items) => for item in items {
+      if repeated_name(item) is some(name) { return name }
+    }
+    :record(fields) => {
+      if repeated_among(fields) is some(name) { return name }
+      for (_, field) in fields {
+        if repeated_name(field) is some(name) { return name }
+      }
+    }
+    else => {}
+  }
+
+  none
+}
+
+// Up to this many fields, comparing every pair is quicker than building a set.
+const few_fields = 16
+
+fn repeated_among(fields: [(Text, Value)]) -> Text? {
+  var seen = Set<Text>()
+  for at, (name, field) in fields {
+    if field is :ignored(_) { continue }
+
+    is_repeat = if fields.size <= few_fields {
+      fields[..at].any(earlier => earlier.0 == name and earlier.1 is not :ignored(_))
+    } else {
+      not seen.add(name)
+    }
+
+    if is_repeat { return name }
+  }
+
+  none
+}
