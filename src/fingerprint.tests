@@ -1,0 +1,34 @@
+import random
+import ./samples { disguised, model_same, random_value }
+
+test "order and ignored contents change neither a value nor its fingerprint" (seed: u64) {
+  var rng = random.new(seed)
+  value = random_value(edit rng, 5)
+  other = disguised(value, edit rng)
+  expect value.is_same_as(other)
+  expect fingerprint(value, seed) == fingerprint(other, seed)
+}
+
+test "fingerprints and sameness both agree with a plain model" (seed: u64) {
+  var rng = random.new(seed)
+  values = List.filled_by(12, _ => random_value(edit rng, 2))
+  for a in values {
+    for b in values {
+      expect a.is_same_as(b) == model_same(a, b)
+      expect (fingerprint(a, step_seed(0)) == fingerprint(b, step_seed(0))) == model_same(a, b)
+    }
+  }
+}
+
+fn point(x: Int, y: Int) -> Value { :record([("x", :int(x)), ("y", :int(y))]) }
+
+test "swapped values don't cancel out" {
+  seed = step_seed(0)
+  expect fingerprint(point(1, 2), seed) != fingerprint(point(2, 1), seed)
+  expect fingerprint(:list([:int(1), :int(2)]), seed)
+    != fingerprint(:list([:int(2), :int(1)]), seed)
+  expect fingerprint(:unordered([point(1, 2), point(3, 4)]), seed)
+    != fingerprint(:unordered([point(1, 4), point(3, 2)]), seed)
+  expect fingerprint(:int(1), step_seed(0)) +% fingerprint(:int(2), step_seed(1))
+    != fingerprint(:int(2), step_seed(0)) +% fingerprint(:int(1), step_seed(1))
+}

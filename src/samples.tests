@@ -1,0 +1,76 @@
+// Values for the other tests, and a plain model of when two are the same.
+
+import random
+import ./value { Value }
+
+// Draws from few names and numbers, so that two values are often alike.
+pub fn random_value(edit rng: random.Rng, depth: Int) -> Value {
+  match rng.below(if depth > 0 { 14 } else { 7 }) {
+    0 => :nothing
+    1 => :bool(rng.below(2) == 0)
+    2 => :int(rng.below(2))
+    3 => :unsigned(u64(rng.below(2)))
+    4 => :float([0.0, -0.0, 1.0, 0.0 / 0.0][rng.below(4)])
+    5 => :text("a".repeat(rng.below(2)))
+    6 => :bytes(List.filled(rng.below(2), u8('a')))
+    7 => :ignored(random_value(edit rng, depth - 1))
+    8 | 9 => :unordered(random_values(edit rng, depth - 1))
+    10 | 11 => :list(random_values(edit rng, depth - 1))
+    else => {
+      var names = ["a", "b", "c"]
+      rng.shuffle(edit names)
+      values = random_values(edit rng, depth - 1)
+      :record(List.filled_by(values.size, i => ("{names[i]}", values[i])))
+    }
+  }
+}
+
+fn random_values(edit rng: random.Rng, depth: Int) -> List<Value> {
+  count = rng.below(4)
+  List.filled_by(count, _ => random_value(edit rng, depth))
+}
+
+// Changes everything that mustn't matter, at every depth.
+pub fn disguised(value: Value, edit rng: random.Rng) -> Value {
+  match value {
+    :ignored(_) => :ignored(random_value(edit rng, 1))
+    :list(items) => :list(items.map(item => disguised(item, edit rng)))
+    :unordered(items) => {
+      var shuffled = items.map(item => disguised(item, edit rng))
+      rng.shuffle(edit shuffled)
+      :unordered(shuffled)
+    }
+    :record(fields) => {
+      var shuffled = fields.map(((name, field)) => ("{name}", disguised(field, edit rng)))
+      rng.shuffle(edit shuffled)
+      :record(shuffled)
+    }
+    else => value
+  }
+}
+
+pub fn model_same(a: Value, b: Value) -> Bool {
+  match (a, b) {
+    (:ignored(_), :ignored(_)) => true
+    (:float(x), :float(y)) => x.bits() == y.bits()
+    (:list(xs), :list(ys)) => {
+      indexes = List.filled_by(max(xs.size, ys.size), i => i)
+      indexes.all(i => model_same(item_of(xs, i), item_of(ys, i)))
+    }
+    (:record(xs), :record(ys)) => {
+      (xs + ys).all(((name, _)) => model_same(field_of(xs, name), field_of(ys, name)))
+    }
+    (:unordered(xs), :unordered(ys)) => (xs + ys).all(item => {
+      item is :ignored(_)
+        or xs.count(x => model_same(x, item)) == ys.count(y => model_same(y, item))
+    })
+    else => a == b
+  }
+}
+
+pub fn item_of(items: [Value], index: Int) -> Value { items.get(index) else :ignored(:nothing) }
+
+pub fn field_of(fields: [(Text, Value)], name: Str) -> Value {
+  found = fields.first_where(field => field.0 == name) else return :ignored(:nothing)
+  found.1
+}
