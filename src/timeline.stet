@@ -1,0 +1,94 @@
+// Keeps checkpoints within a budget: each of the latest steps, and evenly spaced older ones.
+
+// A quarter of the budget goes to the latest steps, and that has to hold the last one.
+pub type CheckpointBudget = Size where it >= 4
+
+// The fingerprints of everything in a recording's first `length` steps.
+pub data Checkpoint { length: Size, prints: List<u64> }
+
+pub type Timeline {
+  pub readonly budget: CheckpointBudget,
+  pub readonly length: Size = 0,
+  spacing: Size = 1,
+  pub readonly checkpoints: List<Checkpoint> = [],
+}
+  claim @checkpoints.size <= @budget
+  claim is_spacing(@spacing, @budget, @length)
+  claim @checkpoints.size == spaced_count(@budget, @length, @spacing) + min(@length, @budget / 4)
+  claim every at, checkpoint in @checkpoints {
+    checkpoint.length == length_at(at, @budget, @length, @spacing)
+  }
+
+pub fn Timeline.new(budget: CheckpointBudget) -> Timeline {
+  claim result.budget == budget and result.length == 0
+
+  Timeline { budget }
+}
+
+pub fn Timeline.add(edit self, take prints: List<u64>) {
+  claim @budget == old @budget and @length == old @length + 1
+
+  @length += 1
+  @checkpoints.push(Checkpoint { length: @length, prints })
+
+  latest = @budget / 4
+  if @length <= latest { return }
+
+  // One checkpoint has just stopped being among the latest.
+  aged = @checkpoints.size - 1 - latest
+  proof next_quotient(@length - latest, @spacing)
+  if (@length - latest) % @spacing != 0 {
+    _ = @checkpoints.remove(aged)
+  } else if @checkpoints.size > @budget {
+    drop_every_other(edit @checkpoints, aged + 1)
+    @spacing *= 2
+  }
+}
+
+// Of the first `count` checkpoints, keeps the second, the fourth and so on.
+fn drop_every_other(edit checkpoints: List<Checkpoint>, count: Size) {
+  require count <= checkpoints.size
+  claim checkpoints.size == old checkpoints.size - count + count / 2
+  claim every at, checkpoint in checkpoints {
+    checkpoint
+      == (old checkpoints)[if at < count / 2 { 2 * at + 1 } else { at + count - count / 2 }]
+  }
+
+  checkpoints = List.filled_by(count / 2, at => checkpoints[2 * at + 1]) + checkpoints[count..]
+}
+
+// The steps that come before the latest ones.
+spec fn older_steps(budget: Int, length: Int) -> Int { max(length - budget / 4, 0) }
+
+spec fn spaced_count(budget: Int, length: Int, spacing: Int) -> Int {
+  older_steps(budget, length) / max(spacing, 1)
+}
+
+// The spacing is the least power of two at which the older checkpoints fit.
+spec fn is_spacing(spacing: Size, budget: Int, length: Int) -> Bool {
+  too_many = budget - budget / 4 + 1
+  older = older_steps(budget, length)
+  spacing > 0
+    and (spacing & (spacing - 1)) == 0
+    and older < too_many * spacing
+    and (spacing == 1 or 2 * older >= too_many * spacing)
+}
+
+spec fn length_at(at: Int, budget: Int, length: Int, spacing: Int) -> Int {
+  spaced = spaced_count(budget, length, spacing)
+  if at < spaced { (at + 1) * spacing } else { older_steps(budget, length) + at - spaced + 1 }
+}
+
+proof fn next_quotient(n: Int, divisor: Int) {
+  require n > 0 and divisor > 0
+  claim n / divisor == (n - 1) / divisor + if n % divisor == 0 { 1 } else { 0 }
+  claim n / (divisor * 2) == n / divisor / 2
+}
+
+pub proof fn equal_lengths_keep_the_same_checkpoints(a: Timeline, b: Timeline) {
+  require a.budget == b.budget and a.length == b.length
+  claim a.checkpoints.map(each => each.length) == b.checkpoints.map(each => each.length)
+
+  prove a.spacing < 2 * b.spacing and b.spacing < 2 * a.spacing
+  prove a.spacing == b.spacing
+}
