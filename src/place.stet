@@ -11,6 +11,22 @@ pub type Segment =
 
 pub fn Segment.is_range(self) -> Bool { self is :fields(_, _) | :items(_, _) }
 
+pub fn Segment.has_index(self, index: Size) -> Bool {
+  match self {
+    :item(only) => index == only
+    :items(first, last) => first <= index <= last
+    :field(_) | :fields(_, _) => false
+  }
+}
+
+pub fn Segment.has_name(self, name: Str) -> Bool {
+  match self {
+    :field(only) => name == only
+    :fields(first, last) => first <= name <= last
+    :item(_) | :items(_, _) => false
+  }
+}
+
 // With no segments, it's the whole state. This package only puts a range at the end.
 pub data Place { segments: List<Segment> = [] }
 

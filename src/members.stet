@@ -1,0 +1,55 @@
+// Finds what a state holds at a place. Whatever is ignored isn't there.
+
+import ./place { Place, Segment }
+import ./value { Value }
+
+// A record's field or a list's item. An unordered collection has none, as its items have no place.
+pub data Member { segment: Segment, value: read Value }
+
+// Returns a list's items in order, or a record's fields by name: all, or those that `within`
+// covers.
+pub fn members_of(value: Value, within: Segment? = none) -> List<Member> {
+  from value
+
+  var members = List<Member>()
+  match value {
+    :list(items) => for index, item in items {
+      if within is some(segment) and not segment.has_index(index) { continue }
+      members.push(Member { segment: :item(index), value: item })
+    }
+    :record(fields) => {
+      var chosen = List<Int>()
+      for at, (name, _) in fields {
+        if within is some(segment) and not segment.has_name(name) { continue }
+        chosen.push(at)
+      }
+
+      chosen.sort_with((a, b) => fields[a].0 < fields[b].0)
+      for at in chosen {
+        members.push(Member { segment: :field(fields[at].0), value: fields[at].1 })
+      }
+    }
+    else => {}
+  }
+
+  members.retain(member => member.value is not :ignored(_))
+  members
+}
+
+// Returns what's directly inside a place, or in its range.
+pub fn members_at(state: Value, place: Place) -> List<Member> {
+  from state
+
+  members_below(state, place.segments)
+}
+
+fn members_below(value: Value, segments: [Segment]) -> List<Member> {
+  from value
+
+  [segment, ..] = segments else return members_of(value)
+  members = members_of(value, segment)
+  if segment.is_range() { return members }
+
+  [member, ..] = members else return []
+  members_below(member.value, segments[1..])
+}

@@ -1,0 +1,27 @@
+fn places(state: Value, budget: PartBudget) -> List<Text> {
+  var outline = Outline {}
+  outline.divide(state, budget)
+  outline.leaves().map(part => "{outline.place(part)}")
+}
+
+test "a state is divided a layer at a time, as far as the budget goes" {
+  state = Value.record([
+    ("wind", :float(1.5)),
+    ("clock", :ignored(:int(3))),
+    ("buoys", :unordered([:int(1), :int(2)])),
+    ("boats", :list([:record([("y", :int(1)), ("x", :int(2))]), :nothing])),
+  ])
+
+  expect places(state, 3) == ["(state)"]
+  expect places(state, 4) == ["boats", "buoys", "wind"]
+  expect places(state, 7) == ["buoys", "wind", "boats[0]", "boats[1]"]
+  expect places(state, 99) == ["buoys", "wind", "boats[1]", "boats[0].x", "boats[0].y"]
+}
+
+test "a long list or a wide record is divided into ranges" {
+  expect places(:list(List.filled(513, Value.nothing)), 4)
+    == ["[0 to 255]", "[256 to 511]", "[512]"]
+
+  fields = List.filled_by(20, i => ("f{(19 - i).zero_pad(2)}", Value.nothing))
+  expect places(:record(fields), 3) == ["(f00 to f15)", "(f16 to f19)"]
+}
