@@ -40,16 +40,25 @@ pub fn members_of(value: Value, within: Segment? = none) -> List<Member> {
 pub fn members_at(state: Value, place: Place) -> List<Member> {
   from state
 
-  members_below(state, place.segments)
+  value = value_at(state, place) else return []
+  if place.segments.last() is some(last) and last.is_range() {
+    members_of(value, last)
+  } else {
+    members_of(value)
+  }
 }
 
-fn members_below(value: Value, segments: [Segment]) -> List<Member> {
-  from value
+// For a range, this is the list or the record that it's a range of.
+fn value_at(state: Value, place: Place) -> read Value? {
+  from state
 
-  [segment, ..] = segments else return members_of(value)
-  members = members_of(value, segment)
-  if segment.is_range() { return members }
+  var value: read Value = state
+  for segment in place.segments {
+    if segment.is_range() { break }
 
-  [member, ..] = members else return []
-  members_below(member.value, segments[1..])
+    members = members_of(value, segment)
+    value = (try members.first()).value
+  }
+
+  value
 }

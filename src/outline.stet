@@ -33,10 +33,14 @@ pub fn Outline.add(edit self, parent: Size, segment: Segment) -> Size {
 }
 
 pub fn Outline.place(self, part: Size) -> Place {
-  if part == root { return Place {} }
+  var ancestry = List<Segment>(), at = part, place = Place {}
+  while at != root {
+    ancestry.push(@branch(at).segment)
+    at = @branch(at).parent
+  }
 
-  branch = @branch(part)
-  @place(branch.parent).then(branch.segment)
+  for segment in reverse ancestry { place = place.then(segment) }
+  place
 }
 
 // Returns the children of each part.

@@ -1,0 +1,93 @@
+// Compares actual values, which is the only way that a divergence is confirmed.
+
+import ./members { members_of }
+import ./place { Place, Segment }
+import ./value { Value }
+
+// A side's value is none if it has no such field, or ignores it.
+pub type Difference {
+  pub readonly place: Place,
+  pub readonly left: Value?,
+  pub readonly right: Value?,
+}
+  claim are_different(@left, @right)
+
+fn are_different(left: read Value?, right: read Value?) -> Bool {
+  match (left, right) {
+    (some(a), some(b)) => not a.is_same_as(b)
+    (some(only), none) | (none, some(only)) => only is not :ignored(_)
+    (none, none) => false
+  }
+}
+
+// Returns the innermost places at which two sets of values differ.
+pub fn differences(left: Map<Place, Value>, right: Map<Place, Value>) -> List<Difference> {
+  var found = List<Difference>()
+  for place, value in left { collect(place, value, right.get(place), edit found) }
+  for place, value in right {
+    if not left.has(place) { collect(place, none, value, edit found) }
+  }
+
+  found
+}
+
+// allow(may-not-terminate): each call goes one level down into both values.
+fn collect(place: Place, left: read Value?, right: read Value?, edit found: List<Difference>) {
+  if left is some(a) and right is some(b) and have_members(a, b) {
+    var unmatched = Map.of(members_of(b), member => (member.segment, member.value))
+    for member in members_of(a) {
+      collect(
+        place.then(member.segment),
+        member.value,
+        unmatched.swap_remove(member.segment),
+        edit found,
+      )
+    }
+
+    for member in members_of(b) {
+      if unmatched.has(member.segment) {
+        collect(place.then(member.segment), none, member.value, edit found)
+      }
+    }
+  } else if are_different(left, right) {
+    found.push(Difference { place, left: copy left, right: copy right })
+  }
+}
+
+fn have_members(a: Value, b: Value) -> Bool {
+  (a is :list(_) and b is :list(_)) or (a is :record(_) and b is :record(_))
+}
+
+// If both values are unordered, returns the items that only the left has and only the right has.
+pub fn Difference.unmatched_items(self) -> (List<Value>, List<Value>)? {
+  some(:unordered(left)) = @left else return none
+  some(:unordered(right)) = @right else return none
+  (surplus(left, right), surplus(right, left))
+}
+
+fn surplus(items: [Value], others: [Value]) -> List<Value> {
+  var counts = Map<Text, Int>(), extra = List<Value>()
+  for other in others { counts.increment("{other}") }
+  for item in items {
+    if item is :ignored(_) { continue }
+
+    edit count = counts.get_or_insert("{item}", 0)
+    if count > 0 { count -= 1 } else { extra.push(item) }
+  }
+
+  extra
+}
+
+Difference is Shown {
+  fn text(self) -> Text {
+    if @unmatched_items() is some((left, right)) {
+      "{@place}: only the left has {left}, and only the right has {right}"
+    } else {
+      "{@place}: {side_text(@left)} on the left, {side_text(@right)} on the right"
+    }
+  }
+}
+
+fn side_text(value: Value?) -> Text {
+  if value is some(present) { "{present}" } else { "missing" }
+}

@@ -1,0 +1,83 @@
+// Takes one side's state at each step, and makes the recording that a request asks for.
+
+import ./outline { Outline }
+import ./request { Request }
+import ./steps { Steps }
+import ./tally { Tally }
+import ./timeline { Timeline }
+import ./value { Value, repeated_name }
+
+pub type RecordError = wrong_step(expected: Int, given: Int) | repeated_name(Text) | no_steps
+
+RecordError is Shown {
+  fn text(self) -> LogLine {
+    match self {
+      :wrong_step(expected, given) => "the recorder needs step {expected} next, not {given}"
+      :repeated_name(name) => "a record has two fields named {name}"
+      :no_steps => "none of the requested steps was recorded"
+    }
+  }
+}
+
+pub type Recorder { request: Request, tally: Tally, timeline: Timeline }
+  claim @timeline.budget == @request.budget.checkpoints
+  claim @timeline.length <= @request.steps.count()
+
+pub fn Recorder.new(take request: Request) -> Recorder {
+  Recorder {
+    tally: Tally.new(request.focus),
+    timeline: Timeline.new(request.budget.checkpoints),
+    request,
+  }
+}
+
+// Whether the request covers this step. For any other, there's no need to build the state.
+pub fn Recorder.wants(self, step: Size) -> Bool { @request.steps.has(step) }
+
+// Takes the whole state after a step. It needs every step that it wants, in order, and passes over
+// the others.
+pub fn Recorder.record(edit self, step: Size, state: Value) fails RecordError {
+  claim if fails { identical(self, old self) }
+
+  if not @wants(step) { return }
+
+  expected = @request.steps.first + @timeline.length
+  if step != expected { fail :wrong_step(expected, step) }
+  if repeated_name(state) is some(name) { fail :repeated_name(name) }
+
+  if @timeline.length == 0 {
+    var outline = copy @request.focus
+    outline.divide(state, @request.budget.parts)
+    @tally = Tally.new(outline)
+  }
+
+  @tally.add(step, state)
+  @timeline.add(@tally.prints)
+}
+
+// Returns what's been recorded so far. The recorder can carry on afterward.
+pub fn Recorder.recording(self) -> Recording fails RecordError {
+  if @timeline.length == 0 { fail :no_steps }
+
+  Recording { request: @request, outline: @tally.outline, timeline: @timeline }
+}
+
+pub type Recording {
+  pub readonly request: Request,
+  internal readonly outline: Outline,
+  internal readonly timeline: Timeline,
+}
+  claim @timeline.budget == @request.budget.checkpoints
+  claim 1 <= @timeline.length <= @request.steps.count()
+
+pub fn Recording.steps(self) -> Steps {
+  Steps { first: @request.steps.first, last: @request.steps.first + @timeline.length - 1 }
+}
+
+// Returns the steps that have a checkpoint, in order.
+pub fn Recording.checkpoint_steps(self) -> List<Int> {
+  claim result.size <= @request.budget.checkpoints
+  claim result.last() == @steps().last
+
+  @timeline.checkpoints.map(checkpoint => @request.steps.first + checkpoint.length - 1)
+}

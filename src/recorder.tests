@@ -1,0 +1,42 @@
+import random
+import ./request { Budget }
+import ./samples { disguised, random_value }
+
+fn record_all(states: [Value], budget: Budget) -> Recording {
+  var recorder = Recorder.new(Request.whole_run(budget))
+  for step, state in states { recorder.record(step, state) }
+  recorder.recording()
+}
+
+test "runs of equal length keep the same checkpoints, within both budgets" (seed: u64) {
+  var rng = random.new(seed)
+  budget = Budget { checkpoints: 4 + rng.below(12), parts: 1 + rng.below(8) }
+  length = 1 + rng.below(80)
+  a = record_all(List.filled_by(length, _ => random_value(edit rng, 3)), budget)
+  b = record_all(List.filled(length, Value.nothing), budget)
+  expect a.checkpoint_steps() == b.checkpoint_steps()
+  expect a.checkpoint_steps().size <= budget.checkpoints
+  expect a.timeline.checkpoints.all(checkpoint => checkpoint.prints.size <= budget.parts)
+}
+
+test "order and ignored contents leave no trace in a recording" (seed: u64) {
+  var rng = random.new(seed)
+  budget = Budget { checkpoints: 4, parts: 1 + rng.below(12) }
+  states = List.filled_by(6, _ => random_value(edit rng, 4))
+  others = states.map(state => disguised(state, edit rng))
+  expect record_all(states, budget) == record_all(others, budget)
+}
+
+test "a skipped or repeated step, or a repeated name, is refused and changes nothing" {
+  var recorder = Recorder.new(Request.whole_run(first_step: 10))
+  recorder.record(9, :nothing)
+  expect recorder.recording() fails :no_steps
+  recorder.record(10, :nothing)
+  before = recorder.recording()
+  expect recorder.record(10, :nothing) fails :wrong_step(11, 10)
+  expect recorder.record(12, :nothing) fails :wrong_step(11, 12)
+  expect recorder.record(11, :record([("a", :int(1)), ("a", :int(2))])) fails :repeated_name("a")
+  expect recorder.recording() == before
+  recorder.record(11, :nothing)
+  expect recorder.recording().checkpoint_steps() == [10, 11]
+}

@@ -1,0 +1,30 @@
+// Tells a recorder what to record. Both sides have to be given the same request.
+
+import ./outline { Outline, PartBudget }
+import ./place { Place }
+import ./steps { Steps }
+import ./timeline { CheckpointBudget }
+
+// A checkpoint takes eight bytes for each part. More checkpoints mean fewer replays, and more parts
+// mean fewer values in the last one.
+pub data Budget { checkpoints: CheckpointBudget = 256, parts: PartBudget = 256 }
+
+pub type Request {
+  pub readonly steps: Steps,
+  pub readonly budget: Budget,
+  // Its leaves are the parts to look into.
+  internal focus: Outline = Outline {},
+}
+
+// The last step for which a count of steps still fits in a Size.
+const highest_step = (1 << 56) - 1
+
+// Asks for a run's first recording, however long the run turns out to be.
+pub fn Request.whole_run(budget: Budget = Budget {}, first_step: Size = 0) -> Request {
+  require first_step <= highest_step
+
+  Request { steps: Steps { first: first_step, last: highest_step }, budget }
+}
+
+// Returns the parts of the state that will be looked at in detail.
+pub fn Request.parts(self) -> List<Place> { @focus.leaves().map(part => @focus.place(part)) }
