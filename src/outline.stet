@@ -60,6 +60,24 @@ pub fn Outline.leaves(self) -> List<Size> {
   leaves
 }
 
+// Returns an outline without the parts that aren't marked, or anything inside those.
+pub fn Outline.only(self, is_kept: [Bool]) -> Outline {
+  require is_kept.size == @part_count()
+
+  var kept = Outline {}, numbers: List<Size?> = [root]
+  for at, branch in @branches {
+    numbers.push(
+      if is_kept[at + 1] and numbers[branch.parent] is some(parent) {
+        kept.add(parent, branch.segment)
+      } else {
+        none
+      }
+    )
+  }
+
+  kept
+}
+
 // Divides the leaves by what `state` has in them, a layer at a time, while the budget lasts.
 pub fn Outline.divide(edit self, state: Value, budget: PartBudget) {
   claim @part_count() <= max(old @part_count(), budget)
