@@ -1,7 +1,7 @@
 // Finds what a state holds at a place. Whatever is ignored isn't there.
 
 import ./place { Place, Segment }
-import ./value { Value }
+import ./value { Value, without_ignored }
 
 // A record's field or a list's item. An unordered collection has none, as its items have no place.
 pub data Member { segment: Segment, value: read Value }
@@ -41,11 +41,23 @@ pub fn members_at(state: Value, place: Place) -> List<Member> {
   from state
 
   value = value_at(state, place) else return []
-  if place.segments.last() is some(last) and last.is_range() {
-    members_of(value, last)
-  } else {
-    members_of(value)
+  members_of(value, place.range())
+}
+
+// Copies what's at each place, without any ignored contents. A range gives each of its members.
+pub fn values_at(state: Value, places: [Place]) -> Map<Place, Value> {
+  var values = Map<Place, Value>()
+  for place in places {
+    if place.range() is not none {
+      for member in members_at(state, place) {
+        values[place.then(member.segment)] = without_ignored(member.value)
+      }
+    } else if value_at(state, place) is some(value) and value is not :ignored(_) {
+      values[place] = without_ignored(value)
+    }
   }
+
+  values
 }
 
 // For a range, this is the list or the record that it's a range of.

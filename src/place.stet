@@ -30,10 +30,16 @@ pub fn Segment.has_name(self, name: Str) -> Bool {
 // With no segments, it's the whole state. This package only puts a range at the end.
 pub data Place { segments: List<Segment> = [] }
 
+// Returns the range that a place ends in, if it does.
+pub fn Place.range(self) -> Segment? {
+  last = try @segments.last()
+  if last.is_range() { last } else { none }
+}
+
 // Goes one level down. A range isn't a level of the state, so what's picked from one replaces it.
 pub fn Place.then(self, segment: Segment) -> Place {
   var segments = copy @segments
-  if segments.last() is some(last) and last.is_range() { _ = segments.pop() }
+  if @range() is not none { _ = segments.pop() }
   segments.push(segment)
   Place { segments }
 }

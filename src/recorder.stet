@@ -1,6 +1,8 @@
 // Takes one side's state at each step, and makes the recording that a request asks for.
 
+import ./members { values_at }
 import ./outline { Outline }
+import ./place { Place }
 import ./request { Request }
 import ./steps { Steps }
 import ./tally { Tally }
@@ -19,7 +21,12 @@ RecordError is Shown {
   }
 }
 
-pub type Recorder { request: Request, tally: Tally, timeline: Timeline }
+pub type Recorder {
+  request: Request,
+  tally: Tally,
+  timeline: Timeline,
+  values: Map<Place, Value> = Map(),
+}
   claim @timeline.budget == @request.budget.checkpoints
   claim @timeline.length <= @request.steps.count()
 
@@ -49,6 +56,7 @@ pub fn Recorder.record(edit self, step: Size, state: Value) fails RecordError {
     var outline = copy @request.focus
     outline.divide(state, @request.budget.parts)
     @tally = Tally.new(outline)
+    if @request.wants_values() { @values = values_at(state, @request.parts()) }
   }
 
   @tally.add(step, state)
@@ -59,13 +67,14 @@ pub fn Recorder.record(edit self, step: Size, state: Value) fails RecordError {
 pub fn Recorder.recording(self) -> Recording fails RecordError {
   if @timeline.length == 0 { fail :no_steps }
 
-  Recording { request: @request, outline: @tally.outline, timeline: @timeline }
+  Recording { request: @request, outline: @tally.outline, timeline: @timeline, values: @values }
 }
 
 pub type Recording {
   pub readonly request: Request,
   internal readonly outline: Outline,
   internal readonly timeline: Timeline,
+  internal readonly values: Map<Place, Value>,
 }
   claim @timeline.budget == @request.budget.checkpoints
   claim 1 <= @timeline.length <= @request.steps.count()
@@ -80,4 +89,12 @@ pub fn Recording.checkpoint_steps(self) -> List<Int> {
   claim result.last() == @steps().last
 
   @timeline.checkpoints.map(checkpoint => @request.steps.first + checkpoint.length - 1)
+}
+
+// Returns the whole state's fingerprint over just these steps, if they lie between two checkpoints.
+internal fn Recording.print_over(self, steps: Steps) -> u64? {
+  start = @request.steps.first
+  before = try @timeline.total_after(steps.first - start)
+  after = try @timeline.total_after(steps.last + 1 - start)
+  after -% before
 }

@@ -40,3 +40,22 @@ test "a skipped or repeated step, or a repeated name, is refused and changes not
   recorder.record(11, :nothing)
   expect recorder.recording().checkpoint_steps() == [10, 11]
 }
+
+test "a replay of one step has the first run's fingerprint, and just the values asked for" {
+  boat = Value.record([("x", :int(7)), ("key", :ignored(:text("secret")))])
+  state = Value.record([("wind", :int(1)), ("boats", :list([:nothing, boat, :int(2), :int(3)]))])
+  whole = record_all([:nothing, state, :nothing], Budget {})
+
+  var focus = Outline {}
+  boats = focus.add(0, :field("boats"))
+  _ = focus.add(boats, :items(1, 2))
+  steps = Steps { first: 1, last: 1 }
+  var recorder = Recorder.new(whole.request.narrowed(steps, focus))
+  for step in 0..3 { recorder.record(step, state) }
+  replay = recorder.recording()
+
+  expect whole.values.is_empty()
+  expect replay.values.keys().map(place => "{place}") == ["boats[1]", "boats[2]"]
+  expect replay.values.values() == [:record([("x", :int(7)), ("key", :ignored(:nothing))]), :int(2)]
+  expect replay.print_over(steps) is some(print) and whole.print_over(steps) == print
+}

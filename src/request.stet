@@ -13,7 +13,7 @@ pub type Request {
   pub readonly steps: Steps,
   pub readonly budget: Budget,
   // Its leaves are the parts to look into.
-  internal focus: Outline = Outline {},
+  internal readonly focus: Outline = Outline {},
 }
 
 // The last step for which a count of steps still fits in a Size.
@@ -24,6 +24,13 @@ pub fn Request.whole_run(budget: Budget = Budget {}, first_step: Size = 0) -> Re
   require first_step <= highest_step
 
   Request { steps: Steps { first: first_step, last: highest_step }, budget }
+}
+
+// Once the interval is down to one step, a recording holds the parts' actual values too.
+pub fn Request.wants_values(self) -> Bool { @steps.count() == 1 }
+
+internal fn Request.narrowed(self, steps: Steps, take focus: Outline) -> Request {
+  Request { steps, budget: @budget, focus }
 }
 
 // Returns the parts of the state that will be looked at in detail.

@@ -45,6 +45,16 @@ pub fn Timeline.add(edit self, take prints: List<u64>) {
   }
 }
 
+// Returns the sum of all the parts' prints after `length` steps, if that's still known.
+pub fn Timeline.total_after(self, length: Int) -> u64? {
+  if length == 0 { return 0 }
+
+  checkpoint = try @checkpoints.first_where(each => each.length == length)
+  var total: u64 = 0
+  for print in checkpoint.prints { total +%= print }
+  total
+}
+
 // Of the first `count` checkpoints, keeps the second, the fourth and so on.
 fn drop_every_other(edit checkpoints: List<Checkpoint>, count: Size) {
   require count <= checkpoints.size

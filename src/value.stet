@@ -70,6 +70,17 @@ fn float_text(number: F64) -> Text {
   if text.bytes.all(c => c.is_digit() or c == '-') { "{text}.0" } else { text }
 }
 
+// Returns the same value with its ignored contents emptied, so that they never leave the machine.
+pub fn without_ignored(value: Value) -> Value {
+  match value {
+    :list(items) => :list(items.map(item => without_ignored(item)))
+    :record(fields) => :record(fields.map(((name, field)) => (copy name, without_ignored(field))))
+    :unordered(items) => :unordered(items.map(item => without_ignored(item)))
+    :ignored(_) => :ignored(:nothing)
+    else => value
+  }
+}
+
 // Finds a name that one record gives to two fields, since those couldn't be told apart.
 pub fn repeated_name(value: Value) -> Text? {
   match value {
