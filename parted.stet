@@ -3,10 +3,12 @@
 pub module
 
 import ./src/difference
+import ./src/outcome
 import ./src/outline
 import ./src/place
 import ./src/recorder
 import ./src/request
+import ./src/search
 import ./src/steps
 import ./src/timeline
 import ./src/value
@@ -24,4 +26,25 @@ pub type Recorder = recorder.Recorder
 pub type Recording = recorder.Recording
 pub type RecordError = recorder.RecordError
 
+pub type Search = search.Search
+pub type Progress = search.Progress
+pub type SearchError = search.SearchError
+pub type Side = outcome.Side
+pub type Outcome = outcome.Outcome
+pub type Divergence = outcome.Divergence
 pub type Difference = difference.Difference
+
+// Runs a whole search from two first recordings, and calls `replay` for each other one it needs.
+pub fn locate<E>(
+  left: Recording,
+  right: Recording,
+  replay: fn(Side, Request) -> Recording fails E,
+) -> Outcome fails SearchError | E {
+  var narrowing = Search.new(left, right)
+  loop {
+    match narrowing.next() {
+      :replay(wanted) => narrowing.add(replay(:left, wanted), replay(:right, wanted))
+      :done(found) => return found
+    }
+  }
+}

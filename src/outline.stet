@@ -78,6 +78,18 @@ pub fn Outline.only(self, is_kept: [Bool]) -> Outline {
   kept
 }
 
+// Returns the outline whose leaves are these parts. One that's inside another isn't listed itself.
+pub fn Outline.focused_on(self, parts: [Size]) -> Outline {
+  chosen = Set.of(parts)
+  var is_kept = List.filled_by(@part_count(), part => chosen.has(part))
+  for at, branch in reverse @branches {
+    if is_kept[at + 1] { is_kept[branch.parent] = true }
+    if chosen.has(branch.parent) { is_kept[at + 1] = false }
+  }
+
+  @only(is_kept)
+}
+
 // Divides the leaves by what `state` has in them, a layer at a time, while the budget lasts.
 pub fn Outline.divide(edit self, state: Value, budget: PartBudget) {
   claim @part_count() <= max(old @part_count(), budget)

@@ -1,0 +1,111 @@
+fn record(wanted: Request, length: Size, state_at: fn(Int) -> Value) -> Recording {
+  var taking = Recorder.new(wanted)
+  for step in 0..length {
+    if taking.wants(step) { taking.record(step, state_at(step)) }
+  }
+
+  taking.recording()
+}
+
+const small = Budget { checkpoints: 8, parts: 40 }
+
+// Searches two runs, and expects each request to be narrower than the one before.
+fn search_runs(budget: Budget, lengths: (Size, Size), state_at: fn(Side, Int) -> Value) -> Outcome {
+  var latest = Request.whole_run(budget)
+  left = record(latest, lengths.0, step => state_at(:left, step))
+  right = record(latest, lengths.1, step => state_at(:right, step))
+  locate(left, right, (side, wanted) => {
+    if side is :left {
+      expect latest.steps.covers(wanted.steps) and wanted.steps != latest.steps
+      expect wanted.parts().all(part => latest.parts().any(outer => is_inside(part, outer)))
+      latest = wanted
+    }
+
+    record(wanted, if side is :left { lengths.0 } else { lengths.1 }, step => state_at(side, step))
+  })
+}
+
+fn is_inside(inner: Place, outer: Place) -> Bool {
+  for at, around in outer.segments {
+    segment = inner.segments.get(at) else return false
+    is_covered = match segment {
+      :field(name) => around.has_name(name)
+      :item(index) => around.has_index(index)
+      :fields(first, last) => around.has_name(first) and around.has_name(last)
+      :items(first, last) => around.has_index(first) and around.has_index(last)
+    }
+
+    if not is_covered { return false }
+  }
+
+  true
+}
+
+fn counter(step: Int, is_wrong: Bool) -> Value {
+  :record([("step", :int(step)), ("flag", :bool(is_wrong))])
+}
+
+test "a difference is found at any step, whether it lasts or heals at once" {
+  budget = Budget { checkpoints: each(4, 5, 8), parts: each(1, 9) }
+  does_last = each(false, true)
+  for length in 1..30 {
+    for bad in 0..length {
+      found = search_runs(budget, (length, length), (side, step) => {
+        counter(step, side is :right and (step == bad or (does_last and step > bad)))
+      })
+
+      :diverged(divergence) = found else panic("no divergence was found")
+      expect divergence.step == bad
+      expect divergence.differences.map(each => "{each}")
+        == ["flag: false on the left, true on the right"]
+    }
+  }
+}
+
+test "runs that agree need no replay" {
+  run = record(Request.whole_run(small), 500, step => counter(step, false))
+  var finished = Search.new(run, run)
+  expect finished.next() is :done(found) and "{found}" == "The runs agree in steps 0 to 499."
+  expect finished.add(run, run) fails :already_done
+}
+
+test "runs of unequal length are compared up to the shorter one's last step" {
+  short: Size = each(1, 2, 63, 64, 65, 100, 299)
+  shorter = each(Side.all)
+  lengths: (Size, Size) = if shorter is :left { (short, 300) } else { (300, short) }
+  expect search_runs(small, lengths, (_, step) => counter(step, false))
+    == :ended_early(shorter, Steps { first: 0, last: short - 1 })
+
+  found =
+    search_runs(small, lengths, (side, step) => counter(step, side is :left and step == short - 1))
+  expect found is :diverged(divergence) and divergence.step == short - 1
+}
+
+test "a replay that isn't the one asked for is refused, and can be tried again" {
+  whole = Request.whole_run(small)
+  var narrowing = Search.new(
+    record(whole, 100, step => counter(step, false)),
+    record(whole, 100, step => counter(step, step >= 40)),
+  )
+
+  :replay(wanted) = narrowing.next() else panic("no replay was asked for")
+  left = record(wanted, 100, step => counter(step, false))
+  right = record(wanted, 100, step => counter(step, step >= 40))
+  flaky = record(wanted, 100, step => counter(step, step >= 41))
+  expect narrowing.add(left, flaky) fails :not_reproduced(:right, _)
+  expect narrowing.add(left, left) fails :not_reproduced(:right, _)
+  expect narrowing.add(right, left) fails :not_reproduced(:left, _)
+  expect narrowing.add(record(wanted, 41, step => counter(step, false)), right) fails :cut_short(
+    :left, _,
+  )
+  expect narrowing.add(record(whole, 100, _ => :nothing), right) fails :wrong_request(:left)
+  narrowing.add(left, right)
+  expect narrowing.next() is :replay(next) and next.steps.has(40) and next != wanted
+}
+
+test "recordings with different budgets aren't compared" {
+  left = record(Request.whole_run(), 5, _ => :nothing)
+  expect Search.new(left, record(Request.whole_run(small), 5, _ => :nothing)) fails :wrong_request(
+    _
+  )
+}

@@ -1,0 +1,132 @@
+// Narrows a divergence down, by asking both sides for one replay after another.
+
+import ./comparison { Comparison, compare }
+import ./difference { differences }
+import ./outcome { Outcome, Side, confirm }
+import ./outline { Outline }
+import ./recorder { Recording }
+import ./request { Request }
+import ./steps { Steps }
+
+pub type Progress = replay(Request) | done(Outcome)
+
+pub type SearchError =
+  | wrong_request(Side)
+  | cut_short(Side, Steps)
+  | not_reproduced(Side, Steps)
+  | unconfirmed(Steps)
+  | already_done
+
+SearchError is Shown {
+  fn text(self) -> LogLine {
+    match self {
+      :wrong_request(side) => "the {side.name} recording was made for a different request"
+      :cut_short(side, steps) => "the {side.name} replay stopped before step {steps.last}"
+      :not_reproduced(side, steps) =>
+        "the {side.name} side didn't repeat its own run in steps {steps.first} to {steps.last}"
+      :unconfirmed(steps) =>
+        "fingerprints differed in steps {steps.first} to {steps.last}, but no values did"
+      :already_done => "the search needs no more replays"
+    }
+  }
+}
+
+pub type Search {
+  progress: Progress,
+  // What each side's earlier recording says of the steps that it's to replay.
+  left_print: u64? = none,
+  right_print: u64? = none,
+  // The steps that both runs have.
+  shared: Steps,
+  shorter: Side?,
+  has_seen_difference: Bool = false,
+}
+
+// Starts from each side's recording of its whole run.
+pub fn Search.new(left: Recording, right: Recording) -> Search fails SearchError {
+  if right.request != left.request { fail :wrong_request(:right) }
+
+  (left_last, right_last) = (left.steps().last, right.steps().last)
+  var search = Search {
+    progress: :replay(left.request),
+    shared: if left_last < right_last { left.steps() } else { right.steps() },
+    shorter: if left_last < right_last {
+      :left
+    } else if right_last < left_last {
+      :right
+    } else {
+      none
+    },
+  }
+
+  search.advance(left, right)
+  search
+}
+
+// Returns the replay that both sides have to make next, or else what was found.
+pub fn Search.next(self) -> Progress { @progress }
+
+// Takes both sides' replays for the current request. After a failure, they can be tried again.
+pub fn Search.add(edit self, left: Recording, right: Recording) fails SearchError {
+  claim if fails { identical(self, old self) }
+
+  :replay(request) = @progress else fail :already_done
+  check_replay(:left, left, request, @left_print)
+  check_replay(:right, right, request, @right_print)
+  @advance(left, right)
+}
+
+// A replay that went another way than its first run would lead to some other divergence.
+fn check_replay(side: Side, replay: Recording, request: Request, earlier: u64?) fails SearchError {
+  steps = request.steps
+  if replay.request != request { fail :wrong_request(side) }
+  if replay.steps() != steps { fail :cut_short(side, steps) }
+  if earlier is not none and replay.print_over(steps) != earlier {
+    fail :not_reproduced(side, steps)
+  }
+}
+
+fn Search.advance(edit self, left: Recording, right: Recording) fails SearchError {
+  request = left.request
+  comparison = compare(left, right)
+  first = comparison.stretches.find_where(stretch => stretch.differs()) else {
+    if @has_seen_difference { fail :unconfirmed(request.steps) }
+    return @go_on(@after_agreement(request, comparison), left, right)
+  }
+
+  if request.wants_values() {
+    found = differences(left.values, right.values)
+    divergence = confirm(request.steps.first, found) else fail :unconfirmed(request.steps)
+    @progress = :done(:diverged(divergence))
+  } else {
+    @has_seen_difference = true
+    @go_on(:replay(closer_look(request, comparison, first)), left, right)
+  }
+}
+
+fn Search.go_on(edit self, take progress: Progress, left: Recording, right: Recording) {
+  if progress is :replay(request) {
+    @left_print = left.print_over(request.steps)
+    @right_print = right.print_over(request.steps)
+  }
+
+  @progress = progress
+}
+
+// The longer run may have no checkpoint where the shorter one ends. Those steps need a replay.
+fn Search.after_agreement(self, request: Request, comparison: Comparison) -> Progress {
+  next = if comparison.stretches.last() is some(last) { last.steps.last + 1 } else { @shared.first }
+  if next <= @shared.last {
+    :replay(request.narrowed(Steps { first: next, last: @shared.last }, Outline {}))
+  } else if @shorter is some(side) {
+    :done(:ended_early(side, @shared))
+  } else {
+    :done(:agreed(@shared))
+  }
+}
+
+// Asks for the first stretch that differs, and the parts that differ in it.
+fn closer_look(request: Request, comparison: Comparison, first: Size) -> Request {
+  stretch = comparison.stretches[first]
+  request.narrowed(stretch.steps, comparison.outline.focused_on(stretch.differing))
+}
