@@ -1,0 +1,108 @@
+// Compares whole searches with a model that simply looks at every field of every step.
+
+import random
+import ./place { Segment }
+import ./recorder { Recorder }
+import ./request { Budget }
+import ./samples { disguised, field_of, item_of, model_same, random_value }
+import ./value { Value }
+
+fn model_places(a: Value, b: Value, at: List<Segment>) -> List<List<Segment>> {
+  match (a, b) {
+    (:list(xs), :list(ys)) => List
+      .filled_by(max(xs.size, ys.size), i => {
+        model_places(item_of(xs, i), item_of(ys, i), at + [Segment.item(i)])
+      })
+      .flatten()
+    (:record(xs), :record(ys)) => Set.of((xs + ys).map(field => copy field.0))
+      .keys()
+      .flat_map(name => {
+        model_places(field_of(xs, name), field_of(ys, name), at + [Segment.field(name)])
+      })
+    else => if model_same(a, b) { [] } else { [at] }
+  }
+}
+
+// Replaces, adds or removes something at a random depth.
+fn mutate(edit value: Value, edit rng: random.Rng) {
+  goes_deeper = rng.below(12) > 0
+  match edit value {
+    :list(items) if goes_deeper and not items.is_empty() => match rng.below(10) {
+      0 => items.push(random_value(edit rng, 1))
+      1 => _ = items.pop()
+      else => {
+        at = rng.below(items.size)
+        mutate(edit items[at], edit rng)
+      }
+    }
+    :record(fields) if goes_deeper and not fields.is_empty() => {
+      name = "f{rng.below(99)}"
+      at = rng.below(fields.size)
+      match rng.below(12) {
+        0 if fields.all(field => field.0 != name) => fields.push((name, random_value(edit rng, 1)))
+        1 => _ = fields.remove(at)
+        else => mutate(edit fields[at].1, edit rng)
+      }
+    }
+    else => value = random_value(edit rng, 2)
+  }
+}
+
+fn record(request: Request, first_step: Size, states: [Value]) -> Recording {
+  var recorder = Recorder.new(request)
+  for at, state in states { recorder.record(first_step + at, state) }
+  recorder.recording()
+}
+
+fn outcome_of(whole: Request, lefts: [Value], rights: [Value]) -> Outcome {
+  start = whole.steps.first
+  var search = Search.new(record(whole, start, lefts), record(whole, start, rights))
+  loop {
+    match search.next() {
+      :replay(request) => search.add(record(request, start, lefts), record(request, start, rights))
+      :done(outcome) => return outcome
+    }
+  }
+}
+
+// Makes two runs whose states change shape as they go, and now and then differ.
+fn random_runs(edit rng: random.Rng) -> (List<Value>, List<Value>) {
+  var lefts = List<Value>(), rights = List<Value>()
+  var state = Value.record([
+    ("long", :list(List.filled_by(20, _ => random_value(edit rng, 1)))),
+    ("wide", :record(List.filled_by(20, i => ("f{i * 3}", random_value(edit rng, 1))))),
+  ])
+
+  for _ in 0..1 + rng.below(30) {
+    mutate(edit state, edit rng)
+    var other = disguised(state, edit rng)
+    if rng.below(10) == 0 {
+      for _ in 0..1 + rng.below(3) { mutate(edit other, edit rng) }
+    }
+
+    lefts.push(state)
+    rights.push(other)
+  }
+
+  (lefts, rights)
+}
+
+test "a search finds the model's first step, with exactly its fields" (seed: u64, start: u32) {
+  var rng = random.new(seed)
+  budget = Budget { checkpoints: 4 + rng.below(8), parts: 1 + rng.below(60) }
+  (lefts, rights) = random_runs(edit rng)
+  outcome = outcome_of(Request.whole_run(budget, start), lefts, rights)
+
+  for at, left in lefts {
+    places = model_places(left, rights[at], [])
+    if places.is_empty() { continue }
+
+    :diverged(divergence) = outcome else panic("the divergence was missed")
+    expect divergence.step == Int(start) + at
+    expect divergence.differences.size == places.size
+    expect Set.of(divergence.differences.map(each => copy each.place.segments)) == Set.of(places)
+    return
+  }
+
+  expect outcome == :agreed(Steps { first: start, last: Int(start) + lefts.size - 1 })
+}
