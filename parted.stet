@@ -9,6 +9,7 @@ import ./src/place
 import ./src/recorder
 import ./src/request
 import ./src/search
+import ./src/spread
 import ./src/steps
 import ./src/timeline
 import ./src/value
@@ -33,6 +34,8 @@ pub type Side = outcome.Side
 pub type Outcome = outcome.Outcome
 pub type Divergence = outcome.Divergence
 pub type Difference = difference.Difference
+pub type Spread = spread.Spread
+pub type Wave = spread.Wave
 
 // Runs a whole search from two first recordings, and calls `replay` for each other one it needs.
 pub fn locate<E>(

@@ -1,3 +1,5 @@
+import ./src/samples { is_inside }
+
 fn record(wanted: Request, length: Size, state_at: fn(Int) -> Value) -> Recording {
   var taking = Recorder.new(wanted)
   for step in 0..length {
@@ -17,28 +19,13 @@ fn search_runs(budget: Budget, lengths: (Size, Size), state_at: fn(Side, Int) ->
   locate(left, right, (side, wanted) => {
     if side is :left {
       expect latest.steps.covers(wanted.steps) and wanted.steps != latest.steps
-      expect wanted.parts().all(part => latest.parts().any(outer => is_inside(part, outer)))
+      expect wanted.parts()
+        .all(part => latest.parts().any(outer => is_inside(part.segments, outer)))
       latest = wanted
     }
 
     record(wanted, if side is :left { lengths.0 } else { lengths.1 }, step => state_at(side, step))
   })
-}
-
-fn is_inside(inner: Place, outer: Place) -> Bool {
-  for at, around in outer.segments {
-    segment = inner.segments.get(at) else return false
-    is_covered = match segment {
-      :field(name) => around.has_name(name)
-      :item(index) => around.has_index(index)
-      :fields(first, last) => around.has_name(first) and around.has_name(last)
-      :items(first, last) => around.has_index(first) and around.has_index(last)
-    }
-
-    if not is_covered { return false }
-  }
-
-  true
 }
 
 fn counter(step: Int, is_wrong: Bool) -> Value {
@@ -108,4 +95,35 @@ test "recordings with different budgets aren't compared" {
   expect Search.new(left, record(Request.whole_run(small), 5, _ => :nothing)) fails :wrong_request(
     _
   )
+}
+
+test "the spread is exact near the divergence, and coarser later" {
+  found = search_runs(Budget { checkpoints: 32 }, (1000, 1000), (side, step) => {
+    is_off = side is :right and step < 900
+    :record([
+      ("fuel", :int(Int(is_off and step == 511))),
+      ("speed", :int(Int(is_off and step >= 512))),
+      ("at", :list([:int(0), :int(Int(is_off and step >= 514))])),
+      ("score", :int(Int(is_off and step >= 800))),
+      ("name", :text("Gull")),
+    ])
+  })
+
+  expect "{found}" == """
+    The runs parted at step 511:
+      fuel: 0 on the left, 1 on the right
+    How it spread:
+      step 511: fuel
+      step 512: speed
+      step 514: at[1]
+      steps 768 to 831: score
+    The runs agree again in steps 960 to 999.
+    """
+}
+
+test "a difference of one step is known to have healed at the next" {
+  found =
+    search_runs(small, (500, 500), (side, step) => counter(step, side is :left and step == 77))
+  expect found is :diverged(divergence)
+    and divergence.spread.agreed_again() == Steps { first: 78, last: 499 }
 }

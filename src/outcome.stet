@@ -1,6 +1,7 @@
 // What a search finds.
 
 import ./difference { Difference }
+import ./spread { Spread }
 import ./steps { Steps }
 
 pub type Side = left | right
@@ -17,12 +18,13 @@ pub type Divergence {
   pub readonly step: Size,
   // Every field that differed at that step.
   pub readonly differences: List<Difference>,
+  pub readonly spread: Spread,
 }
   claim not @differences.is_empty()
 
 // Returns none unless some values really differ.
-pub fn confirm(step: Size, take differences: List<Difference>) -> Divergence? {
-  if differences.is_empty() { none } else { Divergence { step, differences } }
+pub fn confirm(step: Size, take differences: List<Difference>, take spread: Spread) -> Divergence? {
+  if differences.is_empty() { none } else { Divergence { step, differences, spread } }
 }
 
 Outcome is Shown {
@@ -39,6 +41,6 @@ Divergence is Shown {
   fn text(self) -> Text {
     var out = "The runs parted at step {@step.with_commas()}:"
     for difference in @differences { out.add("\n  {difference}") }
-    out
+    "{out}\n{@spread}"
   }
 }

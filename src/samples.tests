@@ -1,6 +1,7 @@
 // Values for the other tests, and a plain model of when two are the same.
 
 import random
+import ./place { Place, Segment }
 import ./value { Value }
 
 // Draws from few names and numbers, so that two values are often alike.
@@ -73,4 +74,20 @@ pub fn item_of(items: [Value], index: Int) -> Value { items.get(index) else :ign
 pub fn field_of(fields: [(Text, Value)], name: Str) -> Value {
   found = fields.first_where(field => field.0 == name) else return :ignored(:nothing)
   found.1
+}
+
+pub fn is_inside(inner: [Segment], outer: Place) -> Bool {
+  for at, around in outer.segments {
+    segment = inner.get(at) else return false
+    is_covered = match segment {
+      :field(name) => around.has_name(name)
+      :item(index) => around.has_index(index)
+      :fields(first, last) => around.has_name(first) and around.has_name(last)
+      :items(first, last) => around.has_index(first) and around.has_index(last)
+    }
+
+    if not is_covered { return false }
+  }
+
+  true
 }

@@ -6,6 +6,7 @@ import ./outcome { Outcome, Side, confirm }
 import ./outline { Outline }
 import ./recorder { Recording }
 import ./request { Request }
+import ./spread { Spread, spread_in }
 import ./steps { Steps }
 
 pub type Progress = replay(Request) | done(Outcome)
@@ -39,7 +40,8 @@ pub type Search {
   // The steps that both runs have.
   shared: Steps,
   shorter: Side?,
-  has_seen_difference: Bool = false,
+  // This is none until some fingerprints have differed.
+  spread: Spread? = none,
 }
 
 // Starts from each side's recording of its whole run.
@@ -89,18 +91,19 @@ fn check_replay(side: Side, replay: Recording, request: Request, earlier: u64?) 
 fn Search.advance(edit self, left: Recording, right: Recording) fails SearchError {
   request = left.request
   comparison = compare(left, right)
-  first = comparison.stretches.find_where(stretch => stretch.differs()) else {
-    if @has_seen_difference { fail :unconfirmed(request.steps) }
+  seen = spread_in(comparison) else {
+    if @spread is not none { fail :unconfirmed(request.steps) }
     return @go_on(@after_agreement(request, comparison), left, right)
   }
 
+  spread = if @spread is some(earlier) { earlier.refined(seen) } else { seen }
   if request.wants_values() {
     found = differences(left.values, right.values)
-    divergence = confirm(request.steps.first, found) else fail :unconfirmed(request.steps)
+    divergence = confirm(request.steps.first, found, spread) else fail :unconfirmed(request.steps)
     @progress = :done(:diverged(divergence))
   } else {
-    @has_seen_difference = true
-    @go_on(:replay(closer_look(request, comparison, first)), left, right)
+    @spread = spread
+    @go_on(:replay(closer_look(request, comparison)), left, right)
   }
 }
 
@@ -125,8 +128,22 @@ fn Search.after_agreement(self, request: Request, comparison: Comparison) -> Pro
   }
 }
 
-// Asks for the first stretch that differs, and the parts that differ in it.
-fn closer_look(request: Request, comparison: Comparison, first: Size) -> Request {
-  stretch = comparison.stretches[first]
-  request.narrowed(stretch.steps, comparison.outline.focused_on(stretch.differing))
+// Asks for the first stretch that differs, and the parts that differ in it. The runs may have
+// parted at its very end, so the next stretch is added to show the spread, if that still halves
+// the interval.
+fn closer_look(request: Request, comparison: Comparison) -> Request {
+  stretches = comparison.stretches
+  at = stretches.find_where(stretch => stretch.differs()) else panic("no stretch differs")
+  first = stretches[at]
+  compared = stretches.sum(stretch => stretch.steps.count())
+
+  var steps = first.steps, parts = copy first.differing
+  if steps.count() > 1
+      and stretches.get(at + 1) is some(next)
+      and steps.count() + next.steps.count() <= compared / 2 {
+    steps = Steps { first: steps.first, last: next.steps.last }
+    parts.extend(next.differing)
+  }
+
+  request.narrowed(steps, comparison.outline.focused_on(parts))
 }

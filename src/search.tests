@@ -4,7 +4,7 @@ import random
 import ./place { Segment }
 import ./recorder { Recorder }
 import ./request { Budget }
-import ./samples { disguised, field_of, item_of, model_same, random_value }
+import ./samples { disguised, field_of, is_inside, item_of, model_same, random_value }
 import ./value { Value }
 
 fn model_places(a: Value, b: Value, at: List<Segment>) -> List<List<Segment>> {
@@ -105,4 +105,70 @@ test "a search finds the model's first step, with exactly its fields" (seed: u64
   }
 
   expect outcome == :agreed(Steps { first: start, last: Int(start) + lefts.size - 1 })
+}
+
+// Lists every node of a value. A list or a record stands for itself, without its contents.
+fn flatten(value: Value, at: List<Segment>, edit nodes: Map<List<Segment>, Value>) {
+  match value {
+    :ignored(_) => {}
+    :list(items) => {
+      nodes[at] = :list([])
+      for i, item in items { flatten(item, at + [Segment.item(i)], edit nodes) }
+    }
+    :record(fields) => {
+      nodes[at] = :record([])
+      for (name, field) in fields { flatten(field, at + [Segment.field(name)], edit nodes) }
+    }
+    else => nodes[at] = value
+  }
+}
+
+// Returns the step at which each node first differs.
+fn model_onsets(lefts: [Value], rights: [Value]) -> Map<List<Segment>, Int> {
+  var onsets = Map<List<Segment>, Int>()
+  for step, left in lefts {
+    var xs = Map<List<Segment>, Value>(), ys = Map<List<Segment>, Value>()
+    flatten(left, [], edit xs)
+    flatten(rights[step], [], edit ys)
+    for node in xs.keys() + ys.keys() {
+      is_same = xs.get(node) is some(x) and ys.get(node) is some(y) and model_same(x, y)
+      if not is_same and not onsets.has(node) { onsets[node] = step }
+    }
+  }
+
+  onsets
+}
+
+test "each wave is where something first differed, and nothing differs outside them" (seed: u64) {
+  var rng = random.new(seed)
+  budget = Budget { checkpoints: 4 + rng.below(8), parts: 1 + rng.below(60) }
+  (lefts, rights) = random_runs(edit rng)
+  :diverged(divergence) = outcome_of(Request.whole_run(budget), lefts, rights) else return
+  onsets = model_onsets(lefts, rights)
+  waves = divergence.spread.waves
+
+  expect waves[0].steps == Steps { first: divergence.step, last: divergence.step }
+  for at, wave in waves {
+    expect at == 0 or waves[at - 1].steps.last < wave.steps.first
+    for place in wave.reached {
+      expect onsets.any((node, step) => wave.steps.has(step) and is_inside(node, place))
+    }
+  }
+
+  for node, step in onsets {
+    expect waves.any(
+      wave => wave.steps.first <= step and wave.reached.any(place => is_inside(node, place))
+    )
+  }
+
+  healed = divergence.spread.agreed_again()
+
+  // With a smaller budget, the last step may share its checkpoint with earlier ones.
+  if budget.checkpoints >= 8 and model_same(lefts[lefts.size - 1], rights[lefts.size - 1]) {
+    expect healed is not none
+  }
+
+  if healed is some(steps) {
+    for step in steps.first..=steps.last { expect model_same(lefts[step], rights[step]) }
+  }
 }
