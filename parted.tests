@@ -33,7 +33,7 @@ fn counter(step: Int, is_wrong: Bool) -> Value {
 }
 
 test "a difference is found at any step, whether it lasts or heals at once" {
-  budget = Budget { checkpoints: each(4, 5, 8), parts: each(1, 9) }
+  budget = Budget { checkpoints: each(2, 3, 4, 5, 8), parts: each(1, 9) }
   does_last = each(false, true)
   for length in 1..30 {
     for bad in 0..length {

@@ -10,7 +10,7 @@ fn record_all(states: [Value], budget: Budget) -> Recording {
 
 test "runs of equal length keep the same checkpoints, within both budgets" (seed: u64) {
   var rng = random.new(seed)
-  budget = Budget { checkpoints: 4 + rng.below(12), parts: 1 + rng.below(8) }
+  budget = Budget { checkpoints: 2 + rng.below(14), parts: 1 + rng.below(8) }
   length = 1 + rng.below(80)
   a = record_all(List.filled_by(length, _ => random_value(edit rng, 3)), budget)
   b = record_all(List.filled(length, Value.nothing), budget)

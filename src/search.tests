@@ -89,7 +89,7 @@ fn random_runs(edit rng: random.Rng) -> (List<Value>, List<Value>) {
 
 test "a search finds the model's first step, with exactly its fields" (seed: u64, start: u32) {
   var rng = random.new(seed)
-  budget = Budget { checkpoints: 4 + rng.below(8), parts: 1 + rng.below(60) }
+  budget = Budget { checkpoints: 2 + rng.below(10), parts: 1 + rng.below(60) }
   (lefts, rights) = random_runs(edit rng)
   outcome = outcome_of(Request.whole_run(budget, start), lefts, rights)
 
@@ -141,7 +141,7 @@ fn model_onsets(lefts: [Value], rights: [Value]) -> Map<List<Segment>, Int> {
 
 test "each wave is where something first differed, and nothing differs outside them" (seed: u64) {
   var rng = random.new(seed)
-  budget = Budget { checkpoints: 4 + rng.below(8), parts: 1 + rng.below(60) }
+  budget = Budget { checkpoints: 2 + rng.below(10), parts: 1 + rng.below(60) }
   (lefts, rights) = random_runs(edit rng)
   :diverged(divergence) = outcome_of(Request.whole_run(budget), lefts, rights) else return
   onsets = model_onsets(lefts, rights)
@@ -164,7 +164,7 @@ test "each wave is where something first differed, and nothing differs outside t
   healed = divergence.spread.agreed_again()
 
   // With a smaller budget, the last step may share its checkpoint with earlier ones.
-  if budget.checkpoints >= 8 and model_same(lefts[lefts.size - 1], rights[lefts.size - 1]) {
+  if budget.checkpoints >= 5 and model_same(lefts[lefts.size - 1], rights[lefts.size - 1]) {
     expect healed is not none
   }
 

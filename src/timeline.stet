@@ -1,7 +1,7 @@
 // Keeps checkpoints within a budget: each of the latest steps, and evenly spaced older ones.
 
-// A quarter of the budget goes to the latest steps, and that has to hold the last one.
-pub type CheckpointBudget = Size where it >= 4
+// It takes two checkpoints to narrow an interval down.
+pub type CheckpointBudget = Size where it >= 2
 
 // The fingerprints of everything in a recording's first `length` steps.
 pub data Checkpoint { length: Size, prints: List<u64> }
@@ -14,7 +14,8 @@ pub type Timeline {
 }
   claim @checkpoints.size <= @budget
   claim is_spacing(@spacing, @budget, @length)
-  claim @checkpoints.size == spaced_count(@budget, @length, @spacing) + min(@length, @budget / 4)
+  claim @checkpoints.size
+    == spaced_count(@budget, @length, @spacing) + min(@length, latest_count(@budget))
   claim every at, checkpoint in @checkpoints {
     checkpoint.length == length_at(at, @budget, @length, @spacing)
   }
@@ -31,7 +32,7 @@ pub fn Timeline.add(edit self, take prints: List<u64>) {
   @length += 1
   @checkpoints.push(Checkpoint { length: @length, prints })
 
-  latest = @budget / 4
+  latest = latest_count(@budget)
   if @length <= latest { return }
 
   // One checkpoint has just stopped being among the latest.
@@ -55,6 +56,9 @@ pub fn Timeline.total_after(self, length: Int) -> u64? {
   total
 }
 
+// A quarter of the budget, rounded up, goes to the latest steps.
+fn latest_count(budget: CheckpointBudget) -> Size { (budget + 3) / 4 }
+
 // Of the first `count` checkpoints, keeps the second, the fourth and so on.
 fn drop_every_other(edit checkpoints: List<Checkpoint>, count: Size) {
   require count <= checkpoints.size
@@ -68,15 +72,17 @@ fn drop_every_other(edit checkpoints: List<Checkpoint>, count: Size) {
 }
 
 // The steps that come before the latest ones.
-spec fn older_steps(budget: Int, length: Int) -> Int { max(length - budget / 4, 0) }
+spec fn older_steps(budget: CheckpointBudget, length: Int) -> Int {
+  max(length - latest_count(budget), 0)
+}
 
-spec fn spaced_count(budget: Int, length: Int, spacing: Int) -> Int {
+spec fn spaced_count(budget: CheckpointBudget, length: Int, spacing: Int) -> Int {
   older_steps(budget, length) / max(spacing, 1)
 }
 
 // The spacing is the least power of two at which the older checkpoints fit.
-spec fn is_spacing(spacing: Size, budget: Int, length: Int) -> Bool {
-  too_many = budget - budget / 4 + 1
+spec fn is_spacing(spacing: Size, budget: CheckpointBudget, length: Int) -> Bool {
+  too_many = budget - latest_count(budget) + 1
   older = older_steps(budget, length)
   spacing > 0
     and (spacing & (spacing - 1)) == 0
@@ -84,7 +90,7 @@ spec fn is_spacing(spacing: Size, budget: Int, length: Int) -> Bool {
     and (spacing == 1 or 2 * older >= too_many * spacing)
 }
 
-spec fn length_at(at: Int, budget: Int, length: Int, spacing: Int) -> Int {
+spec fn length_at(at: Int, budget: CheckpointBudget, length: Int, spacing: Int) -> Int {
   spaced = spaced_count(budget, length, spacing)
   if at < spaced { (at + 1) * spacing } else { older_steps(budget, length) + at - spaced + 1 }
 }

@@ -11,7 +11,7 @@ test "older checkpoints are thinned once the budget is used up" {
 }
 
 test "at every length, the budget is kept and well used, and each checkpoint has its own prints" {
-  budget = each(4, 5, 6, 7, 8, 13, 64)
+  budget = each(2, 3, 4, 5, 6, 7, 8, 13, 64)
   var timeline = Timeline.new(budget)
   for length in 1..=1500 {
     timeline.add([u64(length)])
