@@ -3,6 +3,7 @@
 pub module
 
 import ./src/difference
+import ./src/envelope
 import ./src/outcome
 import ./src/outline
 import ./src/place
@@ -26,6 +27,7 @@ pub type Request = request.Request
 pub type Recorder = recorder.Recorder
 pub type Recording = recorder.Recording
 pub type RecordError = recorder.RecordError
+pub type ReadError = envelope.ReadError
 
 pub type Search = search.Search
 pub type Progress = search.Progress

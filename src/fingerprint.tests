@@ -32,3 +32,13 @@ test "swapped values don't cancel out" {
   expect fingerprint(:int(1), step_seed(0)) +% fingerprint(:int(2), step_seed(1))
     != fingerprint(:int(2), step_seed(0)) +% fingerprint(:int(1), step_seed(1))
 }
+
+// If this has to change, so does the number in envelope.stet's header.
+test "fingerprints stay the same from one build to the next" {
+  state = Value.record([
+    ("plain", :list([:nothing, :bool(true), :int(-1), :unsigned(2), :float(0.5)])),
+    ("loose", :unordered([:text("é"), :bytes([0, 255]), :ignored(:int(3))])),
+  ])
+
+  expect fingerprint(state, step_seed(7)) == 16987058446774625801
+}

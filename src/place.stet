@@ -1,5 +1,6 @@
 // Names a place in a state, such as boats[3].speed.
 
+import bytes { Bytes }
 import json
 
 // The last two are ranges of neighbors, which include both ends. Names are in byte order.
@@ -28,7 +29,7 @@ pub fn Segment.has_name(self, name: Str) -> Bool {
 }
 
 // With no segments, it's the whole state. This package only puts a range at the end.
-pub data Place { segments: List<Segment> = [] }
+pub data Place is Bytes { segments: List<Segment> = [] }
 
 // Returns the range that a place ends in, if it does.
 pub fn Place.range(self) -> Segment? {

@@ -1,5 +1,7 @@
 // Takes one side's state at each step, and makes the recording that a request asks for.
 
+import bytes { Bytes }
+import ./envelope { ReadError }
 import ./members { values_at }
 import ./outline { Outline }
 import ./place { Place }
@@ -97,4 +99,22 @@ internal fn Recording.print_over(self, steps: Steps) -> u64? {
   before = try @timeline.total_after(steps.first - start)
   after = try @timeline.total_after(steps.last + 1 - start)
   after -% before
+}
+
+Recording is Bytes
+
+// Fails only for the last replay, if its values nest too deeply for the encoding.
+pub fn Recording.to_bytes(self) -> List<u8> fails TooDeep {
+  var contents = List<u8>()
+  bytes.encode_deep_to(self, edit contents)
+  envelope.wrap(contents)
+}
+
+pub fn Recording.from_bytes(input: [u8]) -> Recording fails ReadError {
+  recording = bytes.try_decode<Recording>(envelope.unwrap(input)) else fail :invalid
+  part_count = recording.outline.part_count()
+  if recording.timeline.checkpoints.any(each => each.prints.size != part_count) { fail :invalid }
+  if recording.values.any((_, value) => repeated_name(value) is not none) { fail :invalid }
+
+  recording
 }

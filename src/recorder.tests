@@ -59,3 +59,43 @@ test "a replay of one step has the first run's fingerprint, and just the values 
   expect replay.values.values() == [:record([("x", :int(7)), ("key", :ignored(:nothing))]), :int(2)]
   expect replay.print_over(steps) is some(print) and whole.print_over(steps) == print
 }
+
+test "damaged, cut or mistaken bytes are refused" {
+  recording = record_all([:list([:int(1)]), :nothing], Budget {})
+  sent = recording.to_bytes()
+  expect Recording.from_bytes(sent) == recording
+  expect Request.from_bytes(sent) fails :invalid
+  expect Recording.from_bytes(recording.request.to_bytes()) fails :invalid
+  for at in 0..sent.size {
+    var damaged = copy sent
+    damaged[at] ^= 1
+    for input in [damaged[..], sent[..at]] {
+      if at < 9 {
+        expect Recording.from_bytes(input) fails :unknown_format
+      } else {
+        expect Recording.from_bytes(input) fails :damaged
+      }
+    }
+  }
+}
+
+test "a recording whose checkpoints don't fit its parts is refused" {
+  recording = record_all([:list([:int(1)])], Budget {})
+  expect Recording.from_bytes(
+    Recording { ..recording, outline: Outline {} }.to_bytes()
+  ) fails :invalid
+}
+
+fn nested_replay(depth: Int) -> Recording {
+  var state = Value.int(1)
+  for _ in 0..depth { state = :record([("inner", state)]) }
+
+  var recorder = Recorder.new(Request.whole_run().narrowed(Steps { first: 0, last: 0 }, Outline {}))
+  recorder.record(0, state)
+  recorder.recording()
+}
+
+test "values that are 80 records deep can be sent, and much deeper ones fail" {
+  expect Recording.from_bytes(nested_replay(80).to_bytes()) == nested_replay(80)
+  expect nested_replay(300).to_bytes() fails TooDeep {}
+}

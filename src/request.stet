@@ -1,5 +1,7 @@
 // Tells a recorder what to record. Both sides have to be given the same request.
 
+import bytes { Bytes }
+import ./envelope { ReadError }
 import ./outline { Outline, PartBudget }
 import ./place { Place }
 import ./steps { Steps }
@@ -35,3 +37,11 @@ internal fn Request.narrowed(self, steps: Steps, take focus: Outline) -> Request
 
 // Returns the parts of the state that will be looked at in detail.
 pub fn Request.parts(self) -> List<Place> { @focus.leaves().map(part => @focus.place(part)) }
+
+pub Request is Bytes
+
+pub fn Request.to_bytes(self) -> List<u8> { envelope.wrap(bytes.encode(self)) }
+
+pub fn Request.from_bytes(input: [u8]) -> Request fails ReadError {
+  bytes.try_decode<Request>(envelope.unwrap(input)) else fail :invalid
+}

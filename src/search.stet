@@ -66,7 +66,7 @@ pub fn Search.new(left: Recording, right: Recording) -> Search fails SearchError
 }
 
 // Returns the replay that both sides have to make next, or else what was found.
-pub fn Search.next(self) -> Progress { @progress }
+pub fn Search.next(self) -> Progress { copy @progress }
 
 // Takes both sides' replays for the current request. After a failure, they can be tried again.
 pub fn Search.add(edit self, left: Recording, right: Recording) fails SearchError {

@@ -1,6 +1,7 @@
 // Compares whole searches with a model that simply looks at every field of every step.
 
 import random
+import ./envelope
 import ./place { Segment }
 import ./recorder { Recorder }
 import ./request { Budget }
@@ -48,10 +49,11 @@ fn mutate(edit value: Value, edit rng: random.Rng) {
   }
 }
 
+// The request and the recording both travel as bytes, as they would between machines.
 fn record(request: Request, first_step: Size, states: [Value]) -> Recording {
-  var recorder = Recorder.new(request)
+  var recorder = Recorder.new(Request.from_bytes(request.to_bytes()))
   for at, state in states { recorder.record(first_step + at, state) }
-  recorder.recording()
+  Recording.from_bytes(recorder.recording().to_bytes())
 }
 
 fn outcome_of(whole: Request, lefts: [Value], rights: [Value]) -> Outcome {
@@ -171,4 +173,15 @@ test "each wave is where something first differed, and nothing differs outside t
   if healed is some(steps) {
     for step in steps.first..=steps.last { expect model_same(lefts[step], rights[step]) }
   }
+}
+
+test "fingerprints that differ confirm nothing if the values don't" {
+  (lefts, rights) = ([Value.text("north")], [Value.text("south")])
+  var search =
+    Search.new(record(Request.whole_run(), 0, lefts), record(Request.whole_run(), 0, rights))
+  :replay(request) = search.next() else panic("fingerprints alone ended the search")
+
+  honest = record(request, 0, rights).to_bytes()
+  forged = Recording.from_bytes(envelope.wrap(envelope.unwrap(honest).replace("south", "north")))
+  expect search.add(record(request, 0, lefts), forged) fails :unconfirmed(_)
 }

@@ -1,7 +1,9 @@
 // An interval of a run's steps.
 
+import bytes { Bytes }
+
 // It includes both ends.
-pub data Steps { first: Size, last: Size } where first <= last
+pub data Steps is Bytes { first: Size, last: Size } where first <= last
 
 pub fn Steps.count(self) -> Int { @last - @first + 1 }
 

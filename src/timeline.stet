@@ -1,5 +1,7 @@
 // Keeps checkpoints within a budget: each of the latest steps, and evenly spaced older ones.
 
+import bytes { Bytes }
+
 // It takes two checkpoints to narrow an interval down.
 pub type CheckpointBudget = Size where it >= 2
 
@@ -19,6 +21,8 @@ pub type Timeline {
   claim every at, checkpoint in @checkpoints {
     checkpoint.length == length_at(at, @budget, @length, @spacing)
   }
+
+pub Timeline is Bytes
 
 pub fn Timeline.new(budget: CheckpointBudget) -> Timeline {
   claim result.budget == budget and result.length == 0

@@ -1,5 +1,6 @@
 // A simulation's state at one step, and what it means for two states to be the same.
 
+import bytes { Bytes }
 import codec
 import json
 import ./place { name_text }
@@ -21,6 +22,8 @@ pub type Value =
   // This counts as missing, though in a list it still takes up a position.
   | ignored(Value)
 
+Value is Bytes
+
 // Whether two values are the same, apart from what's unordered or ignored. It uses no hashes.
 pub fn Value.is_same_as(self, other: Value) -> Bool {
   canonical_text(self) == canonical_text(other)
@@ -39,7 +42,7 @@ fn canonical_text(value: Value) -> Text {
     :unsigned(number) => "0x{number.hex(16)}"
     :float(number) => float_text(number)
     :text(text) => json.quote(text)
-    :bytes(bytes) => "bytes({codec.hex(bytes)})"
+    :bytes(contents) => "bytes({codec.hex(contents)})"
     :list(items) => {
       end = items.find_last_where(item => item is not :ignored(_)).map(last => last + 1) else 0
       "[{items[..end].map(item => canonical_text(item)).join(", ")}]"
