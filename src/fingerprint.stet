@@ -4,6 +4,8 @@
 // over any parts and any steps, and subtracted again, without two differences canceling out.
 // Recordings are compared across machines and builds: any change here is a new format.
 
+part proofs/fingerprint
+
 import splitmix { mix }
 import xxh
 import ./value { Value }
@@ -17,43 +19,97 @@ pub fn item_seed(seed: u64, index: Size) -> u64 {
 pub fn field_seed(seed: u64, name: Str) -> u64 { xxh.xxh64(name, seed) }
 
 pub fn fingerprint(value: Value, seed: u64) -> u64 {
-  var sum = kind_print(value, seed)
+  claim result == print_of(value, seed)
+
+  var sum = own_print(value, seed)
+  spec own = sum
   match value {
-    :nothing | :ignored(_) => {}
-    :bool(flag) => sum = mix(sum ^ u64(Int(flag)))
-    :int(number) => sum = mix(sum ^ u64.wrap(number))
-    :unsigned(number) => sum = mix(sum ^ number)
-    :float(number) => sum = mix(sum ^ number.bits())
-    :text(text) => sum = xxh.xxh64(text, sum)
-    :bytes(bytes) => sum = xxh.xxh64(bytes, sum)
-    :list(items) => for index, item in items { sum +%= fingerprint(item, item_seed(seed, index)) }
-    :record(fields) => for (name, field) in fields {
+    :list(items) => for index, item in items {
+      invariant sum == (own + list_sum(items, index, seed)) % modulus
+
+      sum +%= fingerprint(item, item_seed(seed, index))
+    }
+    :record(fields) => for at, (name, field) in fields {
+      invariant sum
+        == (own + fields[..at].sum(each => Int(print_of(each.1, field_seed(seed, each.0)))))
+          % modulus
+
       sum +%= fingerprint(field, field_seed(seed, name))
     }
-    :unordered(items) => for item in items {
+    :unordered(items) => for at, item in items {
+      invariant sum
+        == (own + items[..at].sum(each => Int(mix(print_of(each, item_seed(seed, 0)))))) % modulus
+
       // The items share a seed, so each is mixed. Otherwise two could swap a field unnoticed.
-      if item is not :ignored(_) { sum +%= mix(fingerprint(item, item_seed(seed, 0))) }
+      // An ignored item still adds nothing, since 0 mixes to 0.
+      sum +%= mix(fingerprint(item, item_seed(seed, 0)))
     }
+    else => {}
   }
 
   sum
 }
 
-// What a list or a record adds to its contents' fingerprints, so that an empty one counts too.
-pub fn kind_print(value: Value, seed: u64) -> u64 {
-  kind: u64 = match value {
-    :ignored(_) => return 0
-    :nothing => 1
-    :bool(_) => 2
-    :int(_) => 3
-    :unsigned(_) => 4
-    :float(_) => 5
-    :text(_) => 6
-    :bytes(_) => 7
-    :list(_) => 8
-    :record(_) => 9
-    :unordered(_) => 10
+// A value's share of its fingerprint, without its contents'. An empty collection counts too.
+pub fn own_print(value: Value, seed: u64) -> u64 {
+  match value {
+    :ignored(_) => 0
+    :nothing => mix(seed +% 1)
+    :bool(flag) => mix(mix(seed +% 2) ^ u64(Int(flag)))
+    :int(number) => mix(mix(seed +% 3) ^ u64.wrap(number))
+    :unsigned(number) => mix(mix(seed +% 4) ^ number)
+    :float(number) => mix(mix(seed +% 5) ^ number.bits())
+    :text(text) => xxh.xxh64(text, mix(seed +% 6))
+    :bytes(bytes) => xxh.xxh64(bytes, mix(seed +% 7))
+    :list(_) => mix(seed +% 8)
+    :record(_) => mix(seed +% 9)
+    :unordered(_) => mix(seed +% 10)
+  }
+}
+
+const modulus: i128 = 1 << 64
+
+// The fingerprint, written with sums.
+spec fn print_of(value: Value, seed: u64) -> u64 {
+  contents: Int = match value {
+    :list(items) => list_sum(items, items.size, seed)
+    :record(fields) => fields.sum(each => Int(print_of(each.1, field_seed(seed, each.0))))
+    :unordered(items) => items.sum(each => Int(mix(print_of(each, item_seed(seed, 0)))))
+    else => 0
   }
 
-  mix(seed +% kind)
+  u64.wrap(own_print(value, seed) + contents)
+}
+
+spec fn list_sum(items: [Value], count: Int, seed: u64) -> Int {
+  claim result >= 0
+
+  if count <= 0 or count > items.size { return 0 }
+  list_sum(items, count - 1, seed) + print_of(items[count - 1], item_seed(seed, count - 1))
+}
+
+// Whether two states differ only in ignored contents and in the order of unordered items, at any
+// depth. To reorder a collection and also change something inside it, apply this twice.
+pub spec fn differ_only_where_marked(a: Value, b: Value) -> Bool {
+  match a {
+    :ignored(_) => b is :ignored(_)
+    :list(xs) => b is :list(ys)
+      and xs.size == ys.size
+      and every i in 0..xs.size { differ_only_where_marked(xs[i], ys[i]) }
+    :record(xs) => b is :record(ys) and xs.size == ys.size and every i in 0..xs.size {
+      xs[i].0 == ys[i].0 and differ_only_where_marked(xs[i].1, ys[i].1)
+    }
+    :unordered(xs) => b is :unordered(ys)
+      and (is_permutation(xs, ys)
+        or (xs.size == ys.size
+          and every i in 0..xs.size { differ_only_where_marked(xs[i], ys[i]) }))
+    else => identical(a, b)
+  }
+}
+
+pub proof fn marked_fields_cause_no_difference(a: Value, b: Value, seed: u64) {
+  require differ_only_where_marked(a, b)
+  claim fingerprint(a, seed) == fingerprint(b, seed)
+
+  prints_match(a, b, seed)
 }

@@ -8,7 +8,7 @@ import ./place { Place }
 import ./request { Request }
 import ./steps { Steps }
 import ./tally { Tally }
-import ./timeline { Timeline }
+import ./timeline { Timeline, equal_lengths_keep_the_same_checkpoints }
 import ./value { Value, repeated_name }
 
 pub type RecordError = wrong_step(expected: Int, given: Int) | repeated_name(Text) | no_steps
@@ -91,6 +91,13 @@ pub fn Recording.checkpoint_steps(self) -> List<Int> {
   claim result.last() == @steps().last
 
   @timeline.checkpoints.map(checkpoint => @request.steps.first + checkpoint.length - 1)
+}
+
+pub proof fn equal_runs_keep_the_same_checkpoints(a: Recording, b: Recording) {
+  require a.steps() == b.steps() and a.request.budget.checkpoints == b.request.budget.checkpoints
+  claim a.checkpoint_steps() == b.checkpoint_steps()
+
+  equal_lengths_keep_the_same_checkpoints(a.timeline, b.timeline)
 }
 
 // Returns the whole state's fingerprint over just these steps, if they lie between two checkpoints.

@@ -1,7 +1,7 @@
 // Adds up each part's fingerprints over all the steps so far, so that no difference is forgotten
 // when a checkpoint is dropped.
 
-import ./fingerprint { field_seed, fingerprint, item_seed, kind_print, step_seed }
+import ./fingerprint { field_seed, fingerprint, item_seed, own_print, step_seed }
 import ./outline { Outline, root }
 import ./place { Segment }
 import ./value { Value }
@@ -27,13 +27,13 @@ type Router { outline: read Outline, children: [List<Size>] }
 fn Router.add(self, value: Value, seed: u64, part: Size, edit prints: [u64]) {
   match value {
     :list(items) if not @children[part].is_empty() => {
-      prints[part] +%= kind_print(value, seed)
+      prints[part] +%= own_print(value, seed)
       for index, item in items {
         @add_member(item, item_seed(seed, index), @route_item(part, index), edit prints)
       }
     }
     :record(fields) if not @children[part].is_empty() => {
-      prints[part] +%= kind_print(value, seed)
+      prints[part] +%= own_print(value, seed)
       for (name, field) in fields {
         @add_member(field, field_seed(seed, name), @route_field(part, name), edit prints)
       }
