@@ -13,9 +13,18 @@ pub fn members_of(value: Value, within: Segment? = none) -> List<Member> {
 
   var members = List<Member>()
   match value {
-    :list(items) => for index, item in items {
-      if within is some(segment) and not segment.has_index(index) { continue }
-      members.push(Member { segment: :item(index), value: item })
+    :list(items) => {
+      (start, end) = match within {
+        none => (0, items.size)
+        some(:item(index)) => (index, index + 1)
+        some(:items(first, last)) => (first, last + 1)
+        some(:field(_) | :fields(_, _)) => (0, 0)
+      }
+
+      // The list may be shorter now than when the segment was chosen.
+      for index in start..min(end, items.size) {
+        members.push(Member { segment: :item(index), value: items[index] })
+      }
     }
     :record(fields) => {
       var chosen = List<Int>()
