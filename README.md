@@ -1,3 +1,124 @@
 # parted
 
 Finds the first step and field at which two supposedly identical runs diverged.
+
+Each side gives its state to a recorder at every step. The recorder keeps only fingerprints, within
+a fixed budget. The package compares the two recordings, and asks for replays of ever narrower
+intervals and parts, until it can show the values that differ. With the default budget, a
+million steps take three replays.
+
+## Using it
+
+Add the package with `stet add DIR you/parted`, where DIR is this folder.
+
+```stet
+import you/parted { Recorder, Recording, Request, Side }
+
+// Runs one side's simulation, for its first recording and for each replay.
+fn run(side: Side, request: Request) -> Recording {
+  var recorder = Recorder.new(request), fuel = 5000, distance = 0
+  for step in 0..min(1000, request.steps.last + 1) {
+    distance += fuel
+    fuel -= if side is :right and step == 617 { 2 } else { 1 }
+    if not recorder.wants(step) { continue }
+
+    recorder.record(step, :record([
+      ("boat", :record([("fuel", :int(fuel)), ("distance", :int(distance))])),
+      ("crew", :unordered([:text("Ann"), :text("Bo")])),
+      ("host", :ignored(:text(side.name))),
+    ]))
+  }
+
+  recorder.recording()
+}
+
+fn main() {
+  request = Request.whole_run()
+  outcome = parted.locate(run(:left, request), run(:right, request), run)
+  Console.print("{outcome}")
+}
+```
+```text
+The runs parted at step 617:
+  boat.fuel: 4382 on the left, 4381 on the right
+How it spread:
+  step 617: boat.fuel
+  step 618: boat.distance
+```
+
+The demo finds one differently rounded float in a million steps, in about two seconds:
+
+    stet build demo/main.stet -o tmp/demo && tmp/demo
+
+### States
+A state is a `Value`. Record every step, in order, and always the whole state.
+
+| Value | How it's compared |
+|-|-|
+| `:nothing`, `:bool`, `:int`, `:unsigned`, `:text`, `:bytes` | Exactly. Values of different kinds always differ |
+| `:float` | By its bits, so 0.0 isn't -0.0. Every NaN is the same |
+| `:record(fields)` | By name, in any order. A repeated name is refused |
+| `:list(items)` | By position |
+| `:unordered(items)` | In any order, counting copies. Lists inside it keep their order |
+| `:ignored(value)` | Not at all. Its contents are never put in a recording |
+
+An unordered collection is compared, and sent, as a whole. If its items have ids, make it a record
+with the ids as names, and the search can go down to one item's field.
+
+### Outcomes
+| `Outcome` | Means |
+|-|-|
+| `:agreed(steps)` | The fingerprints matched at every step |
+| `:ended_early(side, steps)` | They matched until that side's run ended |
+| `:diverged(found)` | Some values differ, even if only for one step |
+
+- `found.step` is the first step that differed.
+- `found.differences` has each field that differed then: its `place`, and its `left` and `right`
+  values. For an unordered field, `unmatched_items()` gives what only one side has.
+- `found.spread.waves` says which parts the difference `reached` in which `steps`. It comes from
+  fingerprints, and is coarser further from the divergence, as in `boats[16 to 31]` somewhere in
+  steps 768 to 831. `found.spread.agreed_again()` says if the difference died out.
+
+### On two machines
+Requests and recordings have `to_bytes` and `from_bytes`, which detects damage. The package does no
+input or output, so carry the bytes however you like. If `locate` doesn't suit, drive a `Search`:
+
+```stet
+var search = parted.Search.new(left, right)
+while search.next() is :replay(request) {
+  reply = ask_other_machine(request.to_bytes())
+  search.add(run(:left, request), Recording.from_bytes(reply))
+}
+
+if search.next() is :done(outcome) { Console.print("{outcome}") }
+```
+
+The same recordings always lead to the same requests, so to resume a search, feed it those again.
+A replay may start from any snapshot before `request.steps.first`. If a side doesn't repeat its own
+run, `add` fails with `:not_reproduced(side, steps)`, and you can try again.
+
+### Budgets
+Both sides start from the same request, such as
+`Request.whole_run(Budget { checkpoints: 1024, parts: 64 }, first_step: 1)`. The default is 256 of
+each, from step 0. A checkpoint has an eight-byte fingerprint for each part, so a default recording
+takes at most about half a megabyte. The last replay, of one step, also holds its parts' values.
+More checkpoints mean fewer replays, and more parts mean fewer values and a more detailed spread.
+
+## What's proved
+- A recording never has more checkpoints than its budget, and always has one at its last step.
+- Recordings of the same steps, with the same checkpoint budget, have checkpoints at the same steps.
+- Reordering an unordered field or changing an ignored one, at any depth, leaves a value's
+  fingerprint as it was. That it also leaves recordings and the comparison of values alone is only
+  tested.
+- A divergence always has a difference, and each difference has two values that print differently,
+  or a value on just one side. That values print alike exactly when they're the same, and that
+  those are the values that were recorded, is only tested.
+- A step or a replay that's refused changes nothing.
+
+## What's only tested
+- The step, the fields and the spread match a plain model that looks at every field of every step.
+- Each replay covers fewer steps than the last, and no other parts, so a search ends.
+- Requests and recordings survive the trip as bytes, and damaged ones are refused.
+
+Fingerprints have 64 bits, and aren't cryptographic. A difference is very unlikely to slip past
+them by chance, but someone who wants to hide one can.
