@@ -77,7 +77,10 @@ with the ids as names, and the search can go down to one item's field.
   values. For an unordered field, `unmatched_items()` gives what only one side has.
 - `found.spread.waves` says which parts the difference `reached` in which `steps`. It comes from
   fingerprints, and is coarser further from the divergence, as in `boats[16 to 31]` somewhere in
-  steps 768 to 831. `found.spread.agreed_again()` says if the difference died out.
+  steps 768 to 831.
+- `found.spread.unresolved` lists large parts that went on differing after the replayed steps, so
+  that the difference may have spread further inside them. A larger budget of parts shows more.
+- `found.spread.agreed_again()` gives the final steps in which the runs agree, if it died out.
 
 ### On two machines
 Requests and recordings have `to_bytes` and `from_bytes`, which detects damage. The package does no

@@ -38,6 +38,7 @@ pub type Divergence = outcome.Divergence
 pub type Difference = difference.Difference
 pub type Spread = spread.Spread
 pub type Wave = spread.Wave
+pub type Unresolved = spread.Unresolved
 
 // Runs a whole search from two first recordings, and calls `replay` for each other one it needs.
 pub fn locate<E>(

@@ -127,3 +127,19 @@ test "a difference of one step is known to have healed at the next" {
   expect found is :diverged(divergence)
     and divergence.spread.agreed_again() == Steps { first: 78, last: 499 }
 }
+
+test "a large part that goes on differing is reported as unresolved" {
+  found = search_runs(Budget { checkpoints: 8, parts: 20 }, (64, 64), (side, step) => {
+    :list(List.filled_by(64, at => {
+      Value.bool(side is :right and ((at == 20 and step >= 10) or (at == 21 and step >= 50)))
+    }))
+  })
+
+  expect "{found}" == """
+    The runs parted at step 10:
+      [20]: false on the left, true on the right
+    How it spread:
+      step 10: [20]
+    Later it may have spread further inside [16 to 31].
+    """
+}

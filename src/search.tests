@@ -141,7 +141,13 @@ fn model_onsets(lefts: [Value], rights: [Value]) -> Map<List<Segment>, Int> {
   onsets
 }
 
-test "each wave is where something first differed, and nothing differs outside them" (seed: u64) {
+test "each wave is where something first differed, and the spread leaves nothing out" (seed: u64) {
+  check_spread(seed)
+}
+
+test "the spread doesn't lose a part that a replay narrowed" { check_spread(1987761650623779840) }
+
+fn check_spread(seed: u64) {
   var rng = random.new(seed)
   budget = Budget { checkpoints: 2 + rng.below(10), parts: 1 + rng.below(60) }
   (lefts, rights) = random_runs(edit rng)
@@ -158,9 +164,9 @@ test "each wave is where something first differed, and nothing differs outside t
   }
 
   for node, step in onsets {
-    expect waves.any(
-      wave => wave.steps.first <= step and wave.reached.any(place => is_inside(node, place))
-    )
+    in_waves = waves.filter(wave => wave.steps.first <= step).flat_map(wave => wave.reached)
+    unresolved = divergence.spread.unresolved.filter(part => part.steps.has(step))
+    expect (in_waves + unresolved.map(part => part.place)).any(place => is_inside(node, place))
   }
 
   healed = divergence.spread.agreed_again()
