@@ -1,7 +1,7 @@
 // Finds what a state holds at a place. Whatever is ignored isn't there.
 
 import ./place { Place, Segment }
-import ./value { Value, without_ignored }
+import ./value { Value, has_no_ignored_contents, without_ignored }
 
 // A record's field or a list's item. An unordered collection has none, as its items have no place.
 pub data Member { segment: Segment, value: read Value }
@@ -55,6 +55,8 @@ pub fn members_at(state: Value, place: Place) -> List<Member> {
 
 // Copies what's at each place, without any ignored contents. A range gives each of its members.
 pub fn values_at(state: Value, places: [Place]) -> Map<Place, Value> {
+  claim every _, value in result { has_no_ignored_contents(value) }
+
   var values = Map<Place, Value>()
   for place in places {
     if place.range() is not none {

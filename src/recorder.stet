@@ -9,7 +9,7 @@ import ./request { Request }
 import ./steps { Steps }
 import ./tally { Tally }
 import ./timeline { Timeline, equal_lengths_keep_the_same_checkpoints }
-import ./value { Value, repeated_name }
+import ./value { Value, has_no_ignored_contents, repeated_name }
 
 pub type RecordError = wrong_step(expected: Int, given: Int) | repeated_name(Text) | no_steps
 
@@ -31,6 +31,7 @@ pub type Recorder {
 }
   claim @timeline.budget == @request.budget.checkpoints
   claim @timeline.length <= @request.steps.count()
+  claim every _, value in @values { has_no_ignored_contents(value) }
 
 pub fn Recorder.new(take request: Request) -> Recorder {
   Recorder {
@@ -67,6 +68,11 @@ pub fn Recorder.record(edit self, step: Size, state: Value) fails RecordError {
 
 // Returns what's been recorded so far. The recorder can carry on afterward.
 pub fn Recorder.recording(self) -> Recording fails RecordError {
+  claim fails == (@timeline.length == 0)
+  claim if succeeds {
+    every _, value in result.values { has_no_ignored_contents(value) }
+  }
+
   if @timeline.length == 0 { fail :no_steps }
 
   Recording { request: @request, outline: @tally.outline, timeline: @timeline, values: @values }

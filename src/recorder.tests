@@ -60,6 +60,39 @@ test "a replay of one step has the first run's fingerprint, and just the values 
   expect replay.print_over(steps) is some(print) and whole.print_over(steps) == print
 }
 
+fn replay_of(state: Value, focus: Outline) -> Recording {
+  var recorder = Recorder.new(Request.whole_run().narrowed(Steps { first: 0, last: 0 }, focus))
+  recorder.record(0, state)
+  recorder.recording()
+}
+
+type Container = list | record | unordered
+
+fn Container.around(self, value: Value) -> Value {
+  match self {
+    :list => :list([:int(1), value])
+    :record => :record([("a", :int(1)), ("b", value)])
+    :unordered => :unordered([:int(1), value])
+  }
+}
+
+test "ignored contents aren't sent, whatever holds them and whichever parts are asked for" {
+  (outer, middle, inner) = (each(Container.all), each(Container.all), each(Container.all))
+  holding = [Value.record([("secret name", :text("secret text"))]), :nothing].map(contents => {
+    outer.around(middle.around(inner.around(:ignored(contents))))
+  })
+
+  // The padding makes ranges, and a larger budget then divides them down to single fields.
+  states = holding.map(value => Value.list(List.filled(17, Value.nothing) + [value]))
+  for budget in 1..=30 {
+    var focus = Outline {}
+    focus.divide(states[0], budget)
+    sent = replay_of(states[0], focus).to_bytes()
+    expect not sent.contains("secret")
+    expect sent == replay_of(states[1], focus).to_bytes()
+  }
+}
+
 test "damaged, cut or mistaken bytes are refused" {
   recording = record_all([:list([:int(1)]), :nothing], Budget {})
   sent = recording.to_bytes()
@@ -89,10 +122,7 @@ test "a recording whose checkpoints don't fit its parts is refused" {
 fn nested_replay(depth: Int) -> Recording {
   var state = Value.int(1)
   for _ in 0..depth { state = :record([("inner", state)]) }
-
-  var recorder = Recorder.new(Request.whole_run().narrowed(Steps { first: 0, last: 0 }, Outline {}))
-  recorder.record(0, state)
-  recorder.recording()
+  replay_of(state, Outline {})
 }
 
 test "values that are 80 records deep can be sent, and much deeper ones fail" {

@@ -75,12 +75,23 @@ fn float_text(number: F64) -> Text {
 
 // Returns the same value with its ignored contents emptied, so that they never leave the machine.
 pub fn without_ignored(value: Value) -> Value {
+  claim has_no_ignored_contents(result)
+
   match value {
     :list(items) => :list(items.map(item => without_ignored(item)))
     :record(fields) => :record(fields.map(((name, field)) => (copy name, without_ignored(field))))
     :unordered(items) => :unordered(items.map(item => without_ignored(item)))
     :ignored(_) => :ignored(:nothing)
     else => value
+  }
+}
+
+pub spec fn has_no_ignored_contents(value: Value) -> Bool {
+  match value {
+    :ignored(contents) => contents is :nothing
+    :list(items) | :unordered(items) => every item in items { has_no_ignored_contents(item) }
+    :record(fields) => every field in fields { has_no_ignored_contents(field.1) }
+    else => true
   }
 }
 
