@@ -1,5 +1,6 @@
 import random
-import ./samples { model_same, random_value }
+import ./members { values_at }
+import ./samples { disguised, matches_model, model_same, mutate, random_value }
 
 fn texts(left: Value, right: Value) -> List<Text> {
   found = differences(Map.of_pairs([(Place {}, left)]), Map.of_pairs([(Place {}, right)]))
@@ -39,4 +40,26 @@ test "there are differences exactly when a plain model says so" (seed: u64) {
   for a in values {
     for b in values { expect texts(a, b).is_empty() == model_same(a, b) }
   }
+}
+
+test "each difference has the values that its two sides hold at its place" (seed: u64) {
+  var rng = random.new(seed)
+  left = Value.list(List.filled_by(6, _ => random_value(edit rng, 3)))
+  var right = disguised(left, edit rng)
+  for _ in 0..1 + rng.below(8) { mutate(edit right, edit rng) }
+  right = if right is :list(_) { right } else { :list([right]) }
+
+  // With a range, each item is recorded by itself, so one side may lack a whole entry.
+  for place in [Place {}, Place {}.then(:items(0, 99))] {
+    for (a, b) in [(left, right), (right, left)] {
+      expect matches_model(differences(values_at(a, [place]), values_at(b, [place])), a, b)
+    }
+  }
+}
+
+test "a value that only one side recorded is shown on that side" {
+  left = Map.of_pairs([(Place {}.then(:field("a")), Value.int(1))])
+  right = Map.of_pairs([(Place {}.then(:field("b")), Value.int(2))])
+  expect differences(left, right).map(difference => "{difference}")
+    == ["a: 1 on the left, missing on the right", "b: missing on the left, 2 on the right"]
 }

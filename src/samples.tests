@@ -1,6 +1,7 @@
-// Values for the other tests, and a plain model of when two are the same.
+// Values for the other tests, and a plain model of how two of them differ.
 
 import random
+import ./difference { Difference }
 import ./place { Place, Segment }
 import ./value { Value }
 
@@ -50,6 +51,31 @@ pub fn disguised(value: Value, edit rng: random.Rng) -> Value {
   }
 }
 
+// Replaces, adds or removes something at a random depth.
+pub fn mutate(edit value: Value, edit rng: random.Rng) {
+  goes_deeper = rng.below(12) > 0
+  match edit value {
+    :list(items) if goes_deeper and not items.is_empty() => match rng.below(10) {
+      0 => items.push(random_value(edit rng, 1))
+      1 => _ = items.pop()
+      else => {
+        at = rng.below(items.size)
+        mutate(edit items[at], edit rng)
+      }
+    }
+    :record(fields) if goes_deeper and not fields.is_empty() => {
+      name = "f{rng.below(99)}"
+      at = rng.below(fields.size)
+      match rng.below(12) {
+        0 if fields.all(field => field.0 != name) => fields.push((name, random_value(edit rng, 1)))
+        1 => _ = fields.remove(at)
+        else => mutate(edit fields[at].1, edit rng)
+      }
+    }
+    else => value = random_value(edit rng, 2)
+  }
+}
+
 pub fn model_same(a: Value, b: Value) -> Bool {
   match (a, b) {
     (:ignored(_), :ignored(_)) => true
@@ -69,9 +95,46 @@ pub fn model_same(a: Value, b: Value) -> Bool {
   }
 }
 
-pub fn item_of(items: [Value], index: Int) -> Value { items.get(index) else :ignored(:nothing) }
+// A value that's missing is written as an ignored one.
+data ModelDifference { at: List<Segment>, left: Value, right: Value }
 
-pub fn field_of(fields: [(Text, Value)], name: Str) -> Value {
+fn model_differences(a: Value, b: Value, at: List<Segment>) -> List<ModelDifference> {
+  match (a, b) {
+    (:list(xs), :list(ys)) => List
+      .filled_by(max(xs.size, ys.size), i => {
+        model_differences(item_of(xs, i), item_of(ys, i), at + [Segment.item(i)])
+      })
+      .flatten()
+    (:record(xs), :record(ys)) => Set.of((xs + ys).map(field => copy field.0))
+      .keys()
+      .flat_map(name => {
+        model_differences(field_of(xs, name), field_of(ys, name), at + [Segment.field(name)])
+      })
+    else => if model_same(a, b) { [] } else { [ModelDifference { at, left: a, right: b }] }
+  }
+}
+
+// Whether each place at which two states differ was found once, with each side's own value there.
+pub fn matches_model(found: [Difference], left: Value, right: Value) -> Bool {
+  expected = model_differences(left, right, [])
+  found.size == expected.size and expected.all(model => found.any(each => {
+    each.place.segments == model.at
+      and shows(each.left, model.left)
+      and shows(each.right, model.right)
+  }))
+}
+
+fn shows(shown: Value?, actual: Value) -> Bool {
+  if actual is :ignored(_) {
+    shown is none
+  } else {
+    shown is some(value) and model_same(value, actual)
+  }
+}
+
+fn item_of(items: [Value], index: Int) -> Value { items.get(index) else :ignored(:nothing) }
+
+fn field_of(fields: [(Text, Value)], name: Str) -> Value {
   found = fields.first_where(field => field.0 == name) else return :ignored(:nothing)
   found.1
 }

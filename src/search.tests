@@ -5,49 +5,8 @@ import ./envelope
 import ./place { Segment }
 import ./recorder { Recorder }
 import ./request { Budget }
-import ./samples { disguised, field_of, is_inside, item_of, model_same, random_value }
+import ./samples { disguised, is_inside, matches_model, model_same, mutate, random_value }
 import ./value { Value }
-
-fn model_places(a: Value, b: Value, at: List<Segment>) -> List<List<Segment>> {
-  match (a, b) {
-    (:list(xs), :list(ys)) => List
-      .filled_by(max(xs.size, ys.size), i => {
-        model_places(item_of(xs, i), item_of(ys, i), at + [Segment.item(i)])
-      })
-      .flatten()
-    (:record(xs), :record(ys)) => Set.of((xs + ys).map(field => copy field.0))
-      .keys()
-      .flat_map(name => {
-        model_places(field_of(xs, name), field_of(ys, name), at + [Segment.field(name)])
-      })
-    else => if model_same(a, b) { [] } else { [at] }
-  }
-}
-
-// Replaces, adds or removes something at a random depth.
-fn mutate(edit value: Value, edit rng: random.Rng) {
-  goes_deeper = rng.below(12) > 0
-  match edit value {
-    :list(items) if goes_deeper and not items.is_empty() => match rng.below(10) {
-      0 => items.push(random_value(edit rng, 1))
-      1 => _ = items.pop()
-      else => {
-        at = rng.below(items.size)
-        mutate(edit items[at], edit rng)
-      }
-    }
-    :record(fields) if goes_deeper and not fields.is_empty() => {
-      name = "f{rng.below(99)}"
-      at = rng.below(fields.size)
-      match rng.below(12) {
-        0 if fields.all(field => field.0 != name) => fields.push((name, random_value(edit rng, 1)))
-        1 => _ = fields.remove(at)
-        else => mutate(edit fields[at].1, edit rng)
-      }
-    }
-    else => value = random_value(edit rng, 2)
-  }
-}
 
 // The request and the recording both travel as bytes, as they would between machines.
 fn record(request: Request, first_step: Size, states: [Value]) -> Recording {
@@ -89,20 +48,18 @@ fn random_runs(edit rng: random.Rng) -> (List<Value>, List<Value>) {
   (lefts, rights)
 }
 
-test "a search finds the model's first step, with exactly its fields" (seed: u64, start: u32) {
+test "a search finds the model's first step, with its fields and values" (seed: u64, start: u32) {
   var rng = random.new(seed)
   budget = Budget { checkpoints: 2 + rng.below(10), parts: 1 + rng.below(60) }
   (lefts, rights) = random_runs(edit rng)
   outcome = outcome_of(Request.whole_run(budget, start), lefts, rights)
 
   for at, left in lefts {
-    places = model_places(left, rights[at], [])
-    if places.is_empty() { continue }
+    if model_same(left, rights[at]) { continue }
 
     :diverged(divergence) = outcome else panic("the divergence was missed")
     expect divergence.step == Int(start) + at
-    expect divergence.differences.size == places.size
-    expect Set.of(divergence.differences.map(each => copy each.place.segments)) == Set.of(places)
+    expect matches_model(divergence.differences, left, rights[at])
     return
   }
 
