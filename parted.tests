@@ -90,6 +90,54 @@ test "a replay that isn't the one asked for is refused, and can be tried again" 
   expect narrowing.next() is :replay(next) and next.steps.has(40) and next != wanted
 }
 
+// Expects each replay to be refused if its side strays at any one step, even outside the parts
+// that were asked for. Returns how many replays there were.
+fn stray_in_each_replay(lengths: (Size, Size), bad: Int, stray: Side) -> Int {
+  whole = Request.whole_run(Budget { checkpoints: 4 })
+  var replays = 0
+  var narrowing = Search.new(
+    record(whole, lengths.0, step => counter(step, false)),
+    record(whole, lengths.1, step => counter(step, step >= bad)),
+  )
+
+  while narrowing.next() is :replay(wanted) {
+    left = record(wanted, lengths.0, step => counter(step, false))
+    right = record(wanted, lengths.1, step => counter(step, step >= bad))
+    for odd in wanted.steps.first..=wanted.steps.last {
+      for (drift, does_flip) in [(1, false), (0, true)] {
+        strayed = record(wanted, wanted.steps.last + 1, step => {
+          is_wrong = stray is :right and step >= bad
+          if step == odd {
+            counter(step + drift, is_wrong != does_flip)
+          } else {
+            counter(step, is_wrong)
+          }
+        })
+
+        (a, b) = if stray is :left { (strayed, right) } else { (left, strayed) }
+        expect narrowing.add(a, b) fails :not_reproduced(side, span)
+          and side == stray
+          and span == wanted.steps
+      }
+    }
+
+    narrowing.add(left, right)
+    replays += 1
+  }
+
+  expect narrowing.next() is :done(:diverged(divergence)) and divergence.step == bad
+  replays
+}
+
+test "a side that doesn't repeat its run is refused at every replay, down to the last" {
+  expect stray_in_each_replay((100, 100), 41, each(Side.all)) >= 3
+}
+
+test "the shorter side is checked when its last steps are replayed" {
+  expect stray_in_each_replay((45, 100), 41, :left) >= 3
+  expect stray_in_each_replay((100, 45), 41, :right) >= 3
+}
+
 test "recordings with different budgets aren't compared" {
   left = record(Request.whole_run(), 5, _ => :nothing)
   expect Search.new(left, record(Request.whole_run(small), 5, _ => :nothing)) fails :wrong_request(

@@ -46,6 +46,8 @@ pub type Search {
 
 // Starts from each side's recording of its whole run.
 pub fn Search.new(left: Recording, right: Recording) -> Search fails SearchError {
+  claim if succeeds { result.expects_repeat_of(left, right) }
+
   if right.request != left.request { fail :wrong_request(:right) }
 
   (left_last, right_last) = (left.steps().last, right.steps().last)
@@ -72,10 +74,29 @@ pub fn Search.next(self) -> Progress { copy @progress }
 pub fn Search.add(edit self, left: Recording, right: Recording) fails SearchError {
   claim if fails { identical(self, old self) }
 
+  // It takes just the replays that were asked for and repeat their runs, the last one included.
+  claim (succeeds or fails :unconfirmed(_))
+    == (old @progress is :replay(asked)
+      and is_faithful(left, asked, old @left_print)
+      and is_faithful(right, asked, old @right_print))
+  claim if succeeds { @expects_repeat_of(left, right) }
+
   :replay(request) = @progress else fail :already_done
   check_replay(:left, left, request, @left_print)
   check_replay(:right, right, request, @right_print)
   @advance(left, right)
+}
+
+spec fn is_faithful(replay: Recording, request: Request, earlier: u64?) -> Bool {
+  replay.request == request
+    and replay.steps() == request.steps
+    and (earlier is none or replay.print_over(request.steps) == earlier)
+}
+
+// Whether each side's next replay will be checked against its own recording.
+spec fn Search.expects_repeat_of(self, left: Recording, right: Recording) -> Bool {
+  :replay(request) = @progress else return true
+  @left_print == left.print_over(request.steps) and @right_print == right.print_over(request.steps)
 }
 
 // A replay that went another way than its first run would lead to some other divergence.
