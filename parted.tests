@@ -1,4 +1,4 @@
-import ./src/samples { is_inside }
+import ./src/samples { is_narrower }
 
 fn record(wanted: Request, length: Size, state_at: fn(Int) -> Value) -> Recording {
   var taking = Recorder.new(wanted)
@@ -18,9 +18,7 @@ fn search_runs(budget: Budget, lengths: (Size, Size), state_at: fn(Side, Int) ->
   right = record(latest, lengths.1, step => state_at(:right, step))
   locate(left, right, (side, wanted) => {
     if side is :left {
-      expect latest.steps.covers(wanted.steps) and wanted.steps != latest.steps
-      expect wanted.parts()
-        .all(part => latest.parts().any(outer => is_inside(part.segments, outer)))
+      expect is_narrower(wanted, latest)
       latest = wanted
     }
 

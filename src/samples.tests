@@ -3,6 +3,7 @@
 import random
 import ./difference { Difference }
 import ./place { Place, Segment }
+import ./request { Request }
 import ./value { Value }
 
 // Draws from few names and numbers, so that two values are often alike.
@@ -153,4 +154,11 @@ pub fn is_inside(inner: [Segment], outer: Place) -> Bool {
   }
 
   true
+}
+
+// Whether a request has fewer steps than an earlier one, and no other steps or parts.
+pub fn is_narrower(request: Request, earlier: Request) -> Bool {
+  earlier.steps.covers(request.steps)
+    and request.steps != earlier.steps
+    and request.parts().all(part => earlier.parts().any(outer => is_inside(part.segments, outer)))
 }

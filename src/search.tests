@@ -5,7 +5,9 @@ import ./envelope
 import ./place { Segment }
 import ./recorder { Recorder }
 import ./request { Budget }
-import ./samples { disguised, is_inside, matches_model, model_same, mutate, random_value }
+import ./samples {
+  disguised, is_inside, is_narrower, matches_model, model_same, mutate, random_value,
+}
 import ./value { Value }
 
 // The request and the recording both travel as bytes, as they would between machines.
@@ -15,12 +17,18 @@ fn record(request: Request, first_step: Size, states: [Value]) -> Recording {
   Recording.from_bytes(recorder.recording().to_bytes())
 }
 
+// Also expects each request to be narrower than the one before.
 fn outcome_of(whole: Request, lefts: [Value], rights: [Value]) -> Outcome {
   start = whole.steps.first
   var search = Search.new(record(whole, start, lefts), record(whole, start, rights))
+  var latest = copy whole
   loop {
     match search.next() {
-      :replay(request) => search.add(record(request, start, lefts), record(request, start, rights))
+      :replay(request) => {
+        expect is_narrower(request, latest)
+        search.add(record(request, start, lefts), record(request, start, rights))
+        latest = request
+      }
       :done(outcome) => return outcome
     }
   }
@@ -48,22 +56,56 @@ fn random_runs(edit rng: random.Rng) -> (List<Value>, List<Value>) {
   (lefts, rights)
 }
 
+// Makes such runs, and ends one of them early.
+fn unequal_runs(edit rng: random.Rng) -> (List<Value>, List<Value>) {
+  (lefts, rights) = random_runs(edit rng)
+  length = 1 + rng.below(lefts.size)
+  extra = List.filled_by(1 + rng.below(20), _ => random_value(edit rng, 1))
+  if rng.below(2) == 0 {
+    (copy lefts[..length], rights + extra)
+  } else {
+    (lefts + extra, copy rights[..length])
+  }
+}
+
 test "a search finds the model's first step, with its fields and values" (seed: u64, start: u32) {
   var rng = random.new(seed)
-  budget = Budget { checkpoints: 2 + rng.below(10), parts: 1 + rng.below(60) }
+  budget = random_budget(edit rng)
   (lefts, rights) = random_runs(edit rng)
-  outcome = outcome_of(Request.whole_run(budget, start), lefts, rights)
+  check_outcome(Request.whole_run(budget, start), lefts, rights)
+}
 
-  for at, left in lefts {
+test "so does a search of runs of unequal length" (seed: u64, start: u32) {
+  var rng = random.new(seed)
+  budget = random_budget(edit rng)
+  (lefts, rights) = unequal_runs(edit rng)
+  check_outcome(Request.whole_run(budget, start), lefts, rights)
+}
+
+fn random_budget(edit rng: random.Rng) -> Budget {
+  Budget { checkpoints: 2 + rng.below(10), parts: 1 + rng.below(60) }
+}
+
+fn check_outcome(whole: Request, lefts: [Value], rights: [Value]) {
+  start = whole.steps.first
+  length = min(lefts.size, rights.size)
+  outcome = outcome_of(whole, lefts, rights)
+
+  for at, left in lefts[..length] {
     if model_same(left, rights[at]) { continue }
 
     :diverged(divergence) = outcome else panic("the divergence was missed")
-    expect divergence.step == Int(start) + at
+    expect divergence.step == start + at
     expect matches_model(divergence.differences, left, rights[at])
     return
   }
 
-  expect outcome == :agreed(Steps { first: start, last: Int(start) + lefts.size - 1 })
+  shared = Steps { first: start, last: start + length - 1 }
+  if lefts.size == rights.size {
+    expect outcome == :agreed(shared)
+  } else {
+    expect outcome == :ended_early(if lefts.size == length { :left } else { :right }, shared)
+  }
 }
 
 // Lists every node of a value. A list or a record stands for itself, without its contents.
@@ -99,17 +141,28 @@ fn model_onsets(lefts: [Value], rights: [Value]) -> Map<List<Segment>, Int> {
 }
 
 test "each wave is where something first differed, and the spread leaves nothing out" (seed: u64) {
-  check_spread(seed)
+  check_spread(seed, random_runs)
 }
 
-test "the spread doesn't lose a part that a replay narrowed" { check_spread(1987761650623779840) }
+test "the same holds of the spread in runs of unequal length" (seed: u64) {
+  check_spread(seed, unequal_runs)
+}
 
-fn check_spread(seed: u64) {
+test "the spread doesn't lose a part that a replay narrowed" {
+  check_spread(1987761650623779840, random_runs)
+}
+
+fn check_spread(seed: u64, make_runs: fn(edit random.Rng) -> (List<Value>, List<Value>)) {
   var rng = random.new(seed)
-  budget = Budget { checkpoints: 2 + rng.below(10), parts: 1 + rng.below(60) }
-  (lefts, rights) = random_runs(edit rng)
+  budget = random_budget(edit rng)
+  (lefts, rights) = make_runs(edit rng)
   :diverged(divergence) = outcome_of(Request.whole_run(budget), lefts, rights) else return
-  onsets = model_onsets(lefts, rights)
+  end = divergence.spread.compared_until
+  is_equal_length = lefts.size == rights.size
+  expect divergence.step <= end < min(lefts.size, rights.size)
+  if is_equal_length { expect end == lefts.size - 1 }
+
+  onsets = model_onsets(lefts[..end + 1], rights)
   waves = divergence.spread.waves
 
   expect waves[0].steps == Steps { first: divergence.step, last: divergence.step }
@@ -129,7 +182,7 @@ fn check_spread(seed: u64) {
   healed = divergence.spread.agreed_again()
 
   // With a smaller budget, the last step may share its checkpoint with earlier ones.
-  if budget.checkpoints >= 5 and model_same(lefts[lefts.size - 1], rights[lefts.size - 1]) {
+  if is_equal_length and budget.checkpoints >= 5 and model_same(lefts[end], rights[end]) {
     expect healed is not none
   }
 
