@@ -46,8 +46,15 @@ pub fn locate<E>(
   right: Recording,
   replay: fn(Side, Request) -> Recording fails E,
 ) -> Outcome fails SearchError | E {
+  // The search ends. This bound is loose, and a million steps take three replays by default.
+  claim Search.add.calls.size <= min(left.steps().count(), right.steps().count())
+
   var narrowing = Search.new(left, right)
   loop {
+    invariant Search.add.calls.size
+        + (if narrowing.next() is :replay(asked) { asked.steps.count() } else { 0 })
+      <= min(left.steps().count(), right.steps().count())
+
     match narrowing.next() {
       :replay(wanted) => narrowing.add(replay(:left, wanted), replay(:right, wanted))
       :done(found) => return found

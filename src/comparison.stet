@@ -3,6 +3,7 @@
 import ./outline { Branch, Outline, root }
 import ./recorder { Recording }
 import ./steps { Steps }
+import ./timeline { checkpoints_split_the_run, equal_lengths_keep_the_same_checkpoints }
 
 // The steps after one shared checkpoint up to the next, and the parts that differed in any of them.
 pub data Stretch { steps: Steps, differing: List<Size> }
@@ -15,6 +16,30 @@ pub data Comparison { outline: Outline, stretches: List<Stretch> }
 
 pub fn compare(left: Recording, right: Recording) -> Comparison {
   require left.request == right.request
+  claim follow_on(result.stretches, left.request.steps.first)
+  claim every stretch in result.stretches {
+    left.can_check(stretch.steps) and right.can_check(stretch.steps)
+  }
+
+  claim every stretch in result.stretches {
+    left.steps().covers(stretch.steps) and right.steps().covers(stretch.steps)
+  }
+
+  // Runs of equal length are compared to their end, in more than one stretch.
+  claim if left.steps() == right.steps() {
+    result.stretches.last() is some(last)
+      and last.steps.last == left.steps().last
+      and (left.steps().count() == 1 or result.stretches.size >= 2)
+  }
+
+  proof checkpoints_split_the_run(left.timeline)
+  proof checkpoints_split_the_run(right.timeline)
+  prove if left.steps() == right.steps() {
+    left.timeline.checkpoints.map(each => each.length)
+      == right.timeline.checkpoints.map(each => each.length)
+  } by {
+    equal_lengths_keep_the_same_checkpoints(left.timeline, right.timeline)
+  }
 
   outline = shared_outline(left.outline, right.outline)
   left_homes = homes(left.outline, outline)
@@ -24,7 +49,24 @@ pub fn compare(left: Recording, right: Recording) -> Comparison {
 
   var stretches = List<Stretch>(), compared = 0
   var earlier_gaps = List.filled(outline.part_count(), u64(0))
-  for checkpoint in left.timeline.checkpoints {
+  for at, checkpoint in left.timeline.checkpoints {
+    invariant follow_on(stretches, start)
+    invariant start + compared
+      == if stretches.last() is some(last) { last.steps.last + 1 } else { start }
+    invariant compared == 0
+      or (left.timeline.has_checkpoint(compared) and right.timeline.has_checkpoint(compared))
+    invariant every stretch in stretches {
+      left.can_check(stretch.steps) and right.can_check(stretch.steps)
+    }
+
+    invariant every stretch in stretches {
+      left.steps().covers(stretch.steps) and right.steps().covers(stretch.steps)
+    }
+
+    invariant if left.steps() == right.steps() {
+      stretches.size == at and (at == 0 or compared == left.timeline.checkpoints[at - 1].length)
+    }
+
     others = right_prints.get(checkpoint.length) else continue
 
     // The gap between the two sides' running sums only moves while a part differs.
@@ -41,6 +83,13 @@ pub fn compare(left: Recording, right: Recording) -> Comparison {
   }
 
   Comparison { outline, stretches }
+}
+
+// Whether these begin at `start`, and leave no step out.
+pub spec fn follow_on(stretches: [Stretch], start: Int) -> Bool {
+  every at, stretch in stretches {
+    stretch.steps.first == if at == 0 { start } else { stretches[at - 1].steps.last + 1 }
+  }
 }
 
 // Two sides' outlines differ only if their states had different shapes at the first step.

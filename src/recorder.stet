@@ -108,10 +108,19 @@ pub proof fn equal_runs_keep_the_same_checkpoints(a: Recording, b: Recording) {
 
 // Returns the whole state's fingerprint over just these steps, if they lie between two checkpoints.
 internal fn Recording.print_over(self, steps: Steps) -> u64? {
+  claim (result is not none) == @can_check(steps)
+
   start = @request.steps.first
   before = try @timeline.total_after(steps.first - start)
   after = try @timeline.total_after(steps.last + 1 - start)
   after -% before
+}
+
+// Whether these steps lie between two checkpoints, so that a replay of them can be checked.
+internal spec fn Recording.can_check(self, steps: Steps) -> Bool {
+  start = @request.steps.first
+  (steps.first == start or @timeline.has_checkpoint(steps.first - start))
+    and (steps.last + 1 == start or @timeline.has_checkpoint(steps.last + 1 - start))
 }
 
 Recording is Bytes

@@ -1,6 +1,6 @@
 // Narrows a divergence down, by asking both sides for one replay after another.
 
-import ./comparison { Comparison, compare }
+import ./comparison { Comparison, Stretch, compare, follow_on }
 import ./difference { differences }
 import ./outcome { Outcome, Side, confirm }
 import ./outline { Outline }
@@ -43,10 +43,21 @@ pub type Search {
   // This is none until some fingerprints have differed.
   spread: Spread? = none,
 }
+  // Until something differs, a replay goes on to the end of the shorter run.
+  claim if @spread is none and @progress is :replay(request) { request.steps.last >= @shared.last }
+  // After that, no replay goes unchecked.
+  claim if @spread is not none and @progress is :replay(_) {
+    @left_print is not none and @right_print is not none
+  }
 
 // Starts from each side's recording of its whole run.
 pub fn Search.new(left: Recording, right: Recording) -> Search fails SearchError {
   claim if succeeds { result.expects_repeat_of(left, right) }
+  claim if succeeds and result.next() is :replay(next) {
+    next.steps.is_narrower_than(left.request.steps)
+      and left.steps().covers(next.steps)
+      and right.steps().covers(next.steps)
+  }
 
   if right.request != left.request { fail :wrong_request(:right) }
 
@@ -80,6 +91,9 @@ pub fn Search.add(edit self, left: Recording, right: Recording) fails SearchErro
       and is_faithful(left, asked, old @left_print)
       and is_faithful(right, asked, old @right_print))
   claim if succeeds { @expects_repeat_of(left, right) }
+  claim if succeeds and @next() is :replay(next) {
+    (old self).next() is :replay(asked) and next.steps.is_narrower_than(asked.steps)
+  }
 
   :replay(request) = @progress else fail :already_done
   check_replay(:left, left, request, @left_print)
@@ -114,7 +128,7 @@ fn Search.advance(edit self, left: Recording, right: Recording) fails SearchErro
   comparison = compare(left, right)
   seen = spread_in(comparison) else {
     if @spread is not none { fail :unconfirmed(request.steps) }
-    return @go_on(@after_agreement(request, comparison), left, right)
+    return @go_on(@after_agreement(request, comparison), none, left, right)
   }
 
   spread = if @spread is some(earlier) { earlier.refined(seen) } else { seen }
@@ -123,18 +137,31 @@ fn Search.advance(edit self, left: Recording, right: Recording) fails SearchErro
     divergence = confirm(request.steps.first, found, spread) else fail :unconfirmed(request.steps)
     @progress = :done(:diverged(divergence))
   } else {
-    @spread = spread
-    @go_on(:replay(closer_look(request, comparison)), left, right)
+    @go_on(:replay(closer_look(request, comparison)), spread, left, right)
   }
 }
 
-fn Search.go_on(edit self, take progress: Progress, left: Recording, right: Recording) {
+fn Search.go_on(
+  edit self,
+  take progress: Progress,
+  take spread: Spread?,
+  left: Recording,
+  right: Recording,
+) {
+  proved require if progress is :replay(request) {
+    if spread is none {
+      request.steps.last >= @shared.last
+    } else {
+      left.can_check(request.steps) and right.can_check(request.steps)
+    }
+  }
+
   if progress is :replay(request) {
     @left_print = left.print_over(request.steps)
     @right_print = right.print_over(request.steps)
   }
 
-  @progress = progress
+  (@progress, @spread) = (progress, spread)
 }
 
 // The longer run may have no checkpoint where the shorter one ends. Those steps need a replay.
@@ -153,7 +180,19 @@ fn Search.after_agreement(self, request: Request, comparison: Comparison) -> Pro
 // parted at its very end, so the next stretch is added to show the spread, if that still halves
 // the interval.
 fn closer_look(request: Request, comparison: Comparison) -> Request {
+  proved require follow_on(comparison.stretches, request.steps.first)
+  proved require every stretch in comparison.stretches {
+    stretch.steps.is_narrower_than(request.steps)
+  }
+
+  claim result.steps.is_narrower_than(request.steps)
+  claim comparison.stretches.first_where(stretch => stretch.differs()) is some(earliest)
+    and result.steps.first == earliest.steps.first
+    and result.steps.covers(earliest.steps)
+  claim any stretch in comparison.stretches { stretch.steps.last == result.steps.last }
+
   stretches = comparison.stretches
+  proof add_up_to_their_span(stretches, request.steps.first)
   at = stretches.find_where(stretch => stretch.differs()) else panic("no stretch differs")
   first = stretches[at]
   compared = stretches.sum(stretch => stretch.steps.count())
@@ -167,4 +206,13 @@ fn closer_look(request: Request, comparison: Comparison) -> Request {
   }
 
   request.narrowed(steps, comparison.outline.focused_on(parts))
+}
+
+proof fn add_up_to_their_span(stretches: [Stretch], start: Int) {
+  require follow_on(stretches, start)
+  claim if stretches.last() is some(last) {
+    stretches.sum(stretch => stretch.steps.count()) == last.steps.last + 1 - start
+  }
+
+  if stretches.size > 1 { add_up_to_their_span(stretches[..stretches.size - 1], start) }
 }

@@ -11,6 +11,10 @@ pub fn Steps.has(self, step: Int) -> Bool { @first <= step <= @last }
 
 pub fn Steps.covers(self, other: Steps) -> Bool { @first <= other.first and other.last <= @last }
 
+pub spec fn Steps.is_narrower_than(self, other: Steps) -> Bool {
+  other.first <= @first and @last <= other.last and @last - @first < other.last - other.first
+}
+
 Steps is Shown {
   fn text(self) -> Text {
     first = @first.with_commas()

@@ -52,6 +52,8 @@ pub fn Timeline.add(edit self, take prints: List<u64>) {
 
 // Returns the sum of all the parts' prints after `length` steps, if that's still known.
 pub fn Timeline.total_after(self, length: Int) -> u64? {
+  claim (result is not none) == (length == 0 or @has_checkpoint(length))
+
   if length == 0 { return 0 }
 
   checkpoint = try @checkpoints.first_where(each => each.length == length)
@@ -111,4 +113,16 @@ pub proof fn equal_lengths_keep_the_same_checkpoints(a: Timeline, b: Timeline) {
 
   prove a.spacing < 2 * b.spacing and b.spacing < 2 * a.spacing
   prove a.spacing == b.spacing
+}
+
+pub spec fn Timeline.has_checkpoint(self, length: Int) -> Bool {
+  any checkpoint in @checkpoints { checkpoint.length == length }
+}
+
+// There's a checkpoint at the end, and another before it, so any interval can be split.
+pub proof fn checkpoints_split_the_run(timeline: Timeline) {
+  require timeline.length >= 1
+  claim every checkpoint in timeline.checkpoints { checkpoint.length <= timeline.length }
+  claim timeline.checkpoints.last() is some(last) and last.length == timeline.length
+  claim timeline.length == 1 or timeline.checkpoints[0].length < timeline.length
 }
