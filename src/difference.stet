@@ -2,7 +2,7 @@
 
 import ./members { members_of }
 import ./place { Place, Segment }
-import ./value { Value }
+import ./value { Value, are_same }
 
 // A side's value is none if it has no such field, or ignores it.
 pub type Difference {
@@ -11,6 +11,12 @@ pub type Difference {
   pub readonly right: Value?,
 }
   claim are_different(@left, @right)
+  // This doesn't rest on how values print.
+  claim match (@left, @right) {
+    (some(a), some(b)) => not are_same(a, b)
+    (some(only), none) | (none, some(only)) => only is not :ignored(_)
+    (none, none) => false
+  }
 
 fn are_different(left: read Value?, right: read Value?) -> Bool {
   match (left, right) {

@@ -1,5 +1,7 @@
 // A simulation's state at one step, and what it means for two states to be the same.
 
+part proofs/value
+
 import bytes { Bytes }
 import codec
 import json
@@ -26,15 +28,63 @@ Value is Bytes
 
 // Whether two values are the same, apart from what's unordered or ignored. It uses no hashes.
 pub fn Value.is_same_as(self, other: Value) -> Bool {
+  claim if are_same(self, other) { result }
+  tested claim if result { are_same(self, other) }
+
+  proof if are_same(self, other) { texts_match(self, other) }
   canonical_text(self) == canonical_text(other)
+}
+
+// README.md's table of how values are compared, stated without printing or hashing anything.
+pub spec fn are_same(a: Value, b: Value) -> Bool {
+  match a {
+    :ignored(_) => b is :ignored(_)
+    :list(xs) => b is :list(ys)
+      and (every i in 0..xs.size {
+        if i < ys.size { are_same(xs[i], ys[i]) } else { xs[i] is :ignored(_) }
+      })
+      and every i in xs.size..ys.size { ys[i] is :ignored(_) }
+    :record(xs) => b is :record(ys) and fields_pair_up(xs, xs.size, ys)
+    :unordered(xs) => b is :unordered(ys) and items_pair_up(xs, xs.size, ys)
+    else => identical(a, b)
+  }
+}
+
+// Whether the first `count` of `xs` can be matched one to one with `ys`, apart from ignored ones.
+pub spec fn items_pair_up(xs: [Value], count: Int, ys: [Value]) -> Bool {
+  if count <= 0 or count > xs.size {
+    return every y in ys { y is :ignored(_) }
+  }
+
+  if xs[count - 1] is :ignored(_) { return items_pair_up(xs, count - 1, ys) }
+
+  any at in 0..ys.size {
+    are_same(xs[count - 1], ys[at]) and items_pair_up(xs, count - 1, ys.without(at))
+  }
+}
+
+pub spec fn fields_pair_up(xs: [(Text, Value)], count: Int, ys: [(Text, Value)]) -> Bool {
+  if count <= 0 or count > xs.size {
+    return every y in ys { y.1 is :ignored(_) }
+  }
+
+  if xs[count - 1].1 is :ignored(_) { return fields_pair_up(xs, count - 1, ys) }
+
+  any at in 0..ys.size {
+    xs[count - 1].0 == ys[at].0
+      and are_same(xs[count - 1].1, ys[at].1)
+      and fields_pair_up(xs, count - 1, ys.without(at))
+  }
 }
 
 Value is Shown {
   fn text(self) -> Text { canonical_text(self) }
 }
 
-// This defines sameness, so it has to show all that counts in a value, and nothing else.
+// This decides sameness, so it has to show all that counts in a value, and nothing else.
 fn canonical_text(value: Value) -> Text {
+  claim result == text_of(value)
+
   match value {
     :nothing => "nothing"
     :bool(flag) => "{flag}"
@@ -45,22 +95,41 @@ fn canonical_text(value: Value) -> Text {
     :bytes(contents) => "bytes({codec.hex(contents)})"
     :list(items) => {
       end = items.find_last_where(item => item is not :ignored(_)).map(last => last + 1) else 0
-      "[{items[..end].map(item => canonical_text(item)).join(", ")}]"
+      texts = items[..end].map(item => canonical_text(item))
+      prove end == shown_count(items)
+      prove texts == items.map(item => text_of(item))[..end]
+      "[{texts.join(", ")}]"
     }
     :record(fields) => {
-      texts = fields.filter_map(((name, field)) => {
-        if field is :ignored(_) { none } else { "{name_text(name)}: {canonical_text(field)}" }
-      })
+      var texts = List<Text>()
+      for at, (name, field) in fields {
+        invariant texts == fields[..at].filter_map(each => field_text(each))
 
-      "\{{texts.sorted().join(", ")}}"
+        if field is not :ignored(_) { texts.push("{name_text(name)}: {canonical_text(field)}") }
+      }
+
+      "\{{joined_in_order(texts)}}"
     }
     :unordered(items) => {
-      texts =
-        items.filter_map(item => if item is :ignored(_) { none } else { canonical_text(item) })
-      "unordered({texts.sorted().join(", ")})"
+      var texts = List<Text>()
+      for at, item in items {
+        invariant texts == items[..at].filter_map(each => item_text(each))
+
+        if item is not :ignored(_) { texts.push(canonical_text(item)) }
+      }
+
+      "unordered({joined_in_order(texts)})"
     }
     :ignored(_) => "ignored"
   }
+}
+
+fn joined_in_order(texts: [Text]) -> Text {
+  claim result == in_order(texts).join(", ")
+
+  sorted = texts.sorted()
+  proof only_one_order(sorted, texts)
+  sorted.join(", ")
 }
 
 // Keeps the sign of a zero, and can't be mistaken for an integer.
