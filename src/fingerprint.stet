@@ -8,7 +8,10 @@ part proofs/fingerprint
 
 import splitmix { mix }
 import xxh
-import ./value { Value }
+import ./value {
+  Value, are_same, differ_only_where_marked, fields_pair_up, items_pair_up,
+  marks_make_no_difference, partner_of_field, partner_of_item,
+}
 
 pub fn step_seed(step: Size) -> u64 { item_seed(0, step) }
 
@@ -70,7 +73,7 @@ pub fn own_print(value: Value, seed: u64) -> u64 {
 const modulus: i128 = 1 << 64
 
 // The fingerprint, written with sums.
-spec fn print_of(value: Value, seed: u64) -> u64 {
+pub spec fn print_of(value: Value, seed: u64) -> u64 {
   contents: Int = match value {
     :list(items) => list_sum(items, items.size, seed)
     :record(fields) => fields.sum(each => Int(print_of(each.1, field_seed(seed, each.0))))
@@ -88,28 +91,17 @@ spec fn list_sum(items: [Value], count: Int, seed: u64) -> Int {
   list_sum(items, count - 1, seed) + print_of(items[count - 1], item_seed(seed, count - 1))
 }
 
-// Whether two states differ only in ignored contents and in the order of unordered items, at any
-// depth. To reorder a collection and also change something inside it, apply this twice.
-pub spec fn differ_only_where_marked(a: Value, b: Value) -> Bool {
-  match a {
-    :ignored(_) => b is :ignored(_)
-    :list(xs) => b is :list(ys)
-      and xs.size == ys.size
-      and every i in 0..xs.size { differ_only_where_marked(xs[i], ys[i]) }
-    :record(xs) => b is :record(ys) and xs.size == ys.size and every i in 0..xs.size {
-      xs[i].0 == ys[i].0 and differ_only_where_marked(xs[i].1, ys[i].1)
-    }
-    :unordered(xs) => b is :unordered(ys)
-      and (is_permutation(xs, ys)
-        or (xs.size == ys.size
-          and every i in 0..xs.size { differ_only_where_marked(xs[i], ys[i]) }))
-    else => identical(a, b)
-  }
+pub proof fn same_values_have_one_fingerprint(a: Value, b: Value, seed: u64) {
+  require are_same(a, b)
+  claim fingerprint(a, seed) == fingerprint(b, seed)
+
+  prints_match(a, b, seed)
 }
 
 pub proof fn marked_fields_cause_no_difference(a: Value, b: Value, seed: u64) {
   require differ_only_where_marked(a, b)
   claim fingerprint(a, seed) == fingerprint(b, seed)
 
+  marks_make_no_difference(a, b)
   prints_match(a, b, seed)
 }

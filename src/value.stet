@@ -77,6 +77,32 @@ pub spec fn fields_pair_up(xs: [(Text, Value)], count: Int, ys: [(Text, Value)])
   }
 }
 
+// Whether two states differ only in ignored contents and in the order of unordered items, at any
+// depth. To reorder a collection and also change something inside it, apply this twice.
+pub spec fn differ_only_where_marked(a: Value, b: Value) -> Bool {
+  match a {
+    :ignored(_) => b is :ignored(_)
+    :list(xs) => b is :list(ys)
+      and xs.size == ys.size
+      and every i in 0..xs.size { differ_only_where_marked(xs[i], ys[i]) }
+    :record(xs) => b is :record(ys) and xs.size == ys.size and every i in 0..xs.size {
+      xs[i].0 == ys[i].0 and differ_only_where_marked(xs[i].1, ys[i].1)
+    }
+    :unordered(xs) => b is :unordered(ys)
+      and (is_permutation(xs, ys)
+        or (xs.size == ys.size
+          and every i in 0..xs.size { differ_only_where_marked(xs[i], ys[i]) }))
+    else => identical(a, b)
+  }
+}
+
+pub proof fn marks_make_no_difference(a: Value, b: Value) {
+  require differ_only_where_marked(a, b)
+  claim are_same(a, b)
+
+  marked_are_same(a, b)
+}
+
 Value is Shown {
   fn text(self) -> Text { canonical_text(self) }
 }

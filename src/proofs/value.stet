@@ -171,3 +171,93 @@ spec fn in_order(texts: [List<u8>]) -> List<List<u8>> {
   at = rest.find_where(text => last < text) else rest.size
   rest[..at] + [last] + rest[at..]
 }
+
+proof fn marked_are_same(a: Value, b: Value) {
+  require differ_only_where_marked(a, b)
+  claim are_same(a, b)
+
+  if a is :list(xs) and b is :list(ys) {
+    prove every i in 0..xs.size { are_same(xs[i], ys[i]) } by { marked_are_same(xs[i], ys[i]) }
+  } else if a is :record(xs) and b is :record(ys) {
+    prove every i in 0..xs.size { are_same(xs[i].1, ys[i].1) } by {
+      marked_are_same(xs[i].1, ys[i].1)
+    }
+
+    fields_pair_up_in_order(xs, xs.size, ys)
+  } else if a is :unordered(xs) and b is :unordered(ys) {
+    if is_permutation(xs, ys) {
+      prove every i in 0..xs.size { are_same(xs[i], xs[i]) } by {
+        differs_nowhere_from_itself(xs[i])
+        marked_are_same(xs[i], xs[i])
+      }
+
+      reordered_items_pair_up(xs, xs.size, ys)
+    } else {
+      prove every i in 0..xs.size { are_same(xs[i], ys[i]) } by { marked_are_same(xs[i], ys[i]) }
+      items_pair_up_in_order(xs, xs.size, ys)
+    }
+  }
+}
+
+proof fn differs_nowhere_from_itself(value: Value) {
+  claim differ_only_where_marked(value, value)
+
+  if value is :list(items) {
+    prove every i in 0..items.size { differ_only_where_marked(items[i], items[i]) } by {
+      differs_nowhere_from_itself(items[i])
+    }
+  } else if value is :record(fields) {
+    prove every i in 0..fields.size { differ_only_where_marked(fields[i].1, fields[i].1) } by {
+      differs_nowhere_from_itself(fields[i].1)
+    }
+  }
+}
+
+// In these, `ys` goes on with ignored ones that have been passed over.
+proof fn fields_pair_up_in_order(xs: [(Text, Value)], count: Int, ys: [(Text, Value)]) {
+  require 0 <= count <= min(xs.size, ys.size)
+  require every i in 0..count { xs[i].0 == ys[i].0 and are_same(xs[i].1, ys[i].1) }
+  require every i in count..ys.size { ys[i].1 is :ignored(_) }
+  claim fields_pair_up(xs, count, ys)
+
+  if count == 0 { return }
+  fields_pair_up_in_order(
+    xs,
+    count - 1,
+    if xs[count - 1].1 is :ignored(_) { ys } else { ys.without(count - 1) },
+  )
+}
+
+proof fn items_pair_up_in_order(xs: [Value], count: Int, ys: [Value]) {
+  require 0 <= count <= min(xs.size, ys.size)
+  require every i in 0..count { are_same(xs[i], ys[i]) }
+  require every i in count..ys.size { ys[i] is :ignored(_) }
+  claim items_pair_up(xs, count, ys)
+
+  if count == 0 { return }
+  items_pair_up_in_order(
+    xs,
+    count - 1,
+    if xs[count - 1] is :ignored(_) { ys } else { ys.without(count - 1) },
+  )
+}
+
+proof fn reordered_items_pair_up(xs: [Value], count: Int, ys: [Value]) {
+  require 0 <= count <= xs.size and every x in xs { are_same(x, x) }
+  require every x in xs + ys {
+    x is :ignored(_) or xs[..count].count_of(x) == ys.count_of(x)
+  }
+
+  claim items_pair_up(xs, count, ys)
+
+  if count == 0 { return }
+
+  if xs[count - 1] is :ignored(_) {
+    reordered_items_pair_up(xs, count - 1, ys)
+  } else {
+    prove ys.count_of(xs[count - 1]) > 0
+    at = ys.find_where(y => identical(y, xs[count - 1])) else 0
+    prove at < ys.size and identical(ys[at], xs[count - 1])
+    reordered_items_pair_up(xs, count - 1, ys.without(at))
+  }
+}
