@@ -70,7 +70,7 @@ pub fn own_print(value: Value, seed: u64) -> u64 {
   }
 }
 
-const modulus: i128 = 1 << 64
+pub const modulus: i128 = 1 << 64
 
 // The fingerprint, written with sums.
 pub spec fn print_of(value: Value, seed: u64) -> u64 {
@@ -84,7 +84,7 @@ pub spec fn print_of(value: Value, seed: u64) -> u64 {
   u64.wrap(own_print(value, seed) + contents)
 }
 
-spec fn list_sum(items: [Value], count: Int, seed: u64) -> Int {
+pub spec fn list_sum(items: [Value], count: Int, seed: u64) -> Int {
   claim result >= 0
 
   if count <= 0 or count > items.size { return 0 }

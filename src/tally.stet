@@ -1,10 +1,15 @@
 // Adds up each part's fingerprints over all the steps so far, so that no difference is forgotten
 // when a checkpoint is dropped.
 
-import ./fingerprint { field_seed, fingerprint, item_seed, own_print, step_seed }
+part proofs/tally
+
+import ./fingerprint {
+  field_seed, fingerprint, item_seed, list_sum, modulus, own_print, print_of, prints_match,
+  step_seed,
+}
 import ./outline { Outline, root }
 import ./place { Segment }
-import ./value { Value }
+import ./value { Value, are_same, fields_pair_up, partner_of_field }
 
 // A part's print covers what's in it but in none of its children. Together they cover the whole
 // state, including fields that appear after the outline was made.
@@ -15,26 +20,85 @@ pub type Tally {
 }
 
 pub fn Tally.new(take outline: Outline) -> Tally {
+  claim result.outline == outline and result.prints.sum() == 0
+
   Tally { prints: List.filled(outline.part_count(), u64(0)), children: outline.children(), outline }
 }
 
 pub fn Tally.add(edit self, step: Size, state: Value) {
+  // All of the state is counted, once.
+  claim @prints.sum() % modulus
+    == ((old @prints).sum() + print_of(state, step_seed(step))) % modulus
+  claim identical(self, Tally { ..old self, prints: @prints }) and @prints.size == old @prints.size
+  claim every part, print in @prints {
+    print == wrapping_sum((old @prints)[part], @share(step, state, part))
+  }
+
   Router { outline: @outline, children: @children }.add(state, step_seed(step), root, edit @prints)
+}
+
+spec fn wrapping_sum(print: u64, amount: Int) -> u64 {
+  opaque
+  u64.wrap(print + amount)
+}
+
+// What a step adds to one part's print.
+pub spec fn Tally.share(self, step: Size, state: Value, part: Int) -> Int {
+  share_of(Router { outline: @outline, children: @children }, state, step_seed(step), root, part)
+}
+
+pub proof fn same_states_add_the_same(tally: Tally, step: Size, a: Value, b: Value) {
+  require are_same(a, b)
+  claim every part in 0..tally.prints.size {
+    tally.share(step, a, part) == tally.share(step, b, part)
+  } by {
+    shares_match(
+      Router { outline: tally.outline, children: tally.children },
+      a,
+      b,
+      step_seed(step),
+      root,
+      part,
+    )
+  }
 }
 
 type Router { outline: read Outline, children: [List<Size>] }
 
 fn Router.add(self, value: Value, seed: u64, part: Size, edit prints: [u64]) {
+  claim prints.sum() % modulus == ((old prints).sum() + print_of(value, seed)) % modulus
+  claim every target, print in prints {
+    print == wrapping_sum((old prints)[target], share_of(self, value, seed, part, target))
+  }
+
   match value {
     :list(items) if not @children[part].is_empty() => {
       prints[part] +%= own_print(value, seed)
+      spec before = prints
       for index, item in items {
+        invariant prints.sum() % modulus == (before.sum() + list_sum(items, index, seed)) % modulus
+        invariant every target, print in prints {
+          print == wrapping_sum(before[target], items_share(self, items, index, seed, part, target))
+        }
+
         @add_member(item, item_seed(seed, index), @route_item(part, index), edit prints)
       }
     }
     :record(fields) if not @children[part].is_empty() => {
       prints[part] +%= own_print(value, seed)
-      for (name, field) in fields {
+      spec before = prints
+      for at, (name, field) in fields {
+        invariant prints.sum() % modulus
+          == (
+            before.sum() + fields[..at].sum(each => Int(print_of(each.1, field_seed(seed, each.0))))
+          ) % modulus
+        invariant every target, print in prints {
+          print == wrapping_sum(
+            before[target],
+            fields[..at].sum(each => field_share(self, each, seed, part, target)),
+          )
+        }
+
         @add_member(field, field_seed(seed, name), @route_field(part, name), edit prints)
       }
     }
@@ -46,6 +110,11 @@ fn Router.add(self, value: Value, seed: u64, part: Size, edit prints: [u64]) {
 type Route = exactly(Size) | inside(Size)
 
 fn Router.add_member(self, value: Value, seed: u64, route: Route, edit prints: [u64]) {
+  claim prints.sum() % modulus == ((old prints).sum() + print_of(value, seed)) % modulus
+  claim every target, print in prints {
+    print == wrapping_sum((old prints)[target], member_share(self, value, seed, route, target))
+  }
+
   match route {
     :exactly(part) => @add(value, seed, part, edit prints)
     :inside(part) => prints[part] +%= fingerprint(value, seed)
