@@ -2,14 +2,15 @@
 
 import bytes { Bytes }
 import ./envelope { ReadError }
+import ./fingerprint { fingerprint, modulus, step_seed }
 import ./members { values_at }
 import ./outline { Outline }
 import ./place { Place }
 import ./request { Request }
 import ./steps { Steps }
-import ./tally { Tally }
+import ./tally { Tally, same_states_add_the_same }
 import ./timeline { Timeline, equal_lengths_keep_the_same_checkpoints }
-import ./value { Value, has_no_ignored_contents, repeated_name }
+import ./value { Value, are_same, has_no_ignored_contents, repeated_name }
 
 pub type RecordError = wrong_step(expected: Int, given: Int) | repeated_name(Text) | no_steps
 
@@ -32,6 +33,11 @@ pub type Recorder {
   claim @timeline.budget == @request.budget.checkpoints
   claim @timeline.length <= @request.steps.count()
   claim every _, value in @values { has_no_ignored_contents(value) }
+  claim if @timeline.checkpoints.last() is some(last) {
+    last.prints == @tally.prints
+  } else {
+    @tally.prints.sum() == 0
+  }
 
 pub fn Recorder.new(take request: Request) -> Recorder {
   Recorder {
@@ -47,7 +53,21 @@ pub fn Recorder.wants(self, step: Size) -> Bool { @request.steps.has(step) }
 // Takes the whole state after a step. It needs every step that it wants, in order, and passes over
 // the others.
 pub fn Recorder.record(edit self, step: Size, state: Value) fails RecordError {
-  claim if fails { identical(self, old self) }
+  spec is_wanted = old @request.steps.has(step)
+
+  claim fails
+    == (is_wanted
+      and (step != @request.steps.first + old @timeline.length or repeated_name(state) is not none))
+  claim if fails or not is_wanted { identical(self, old self) }
+
+  claim if succeeds and is_wanted { @follows(old self, step, state) }
+
+  // The newest checkpoint holds all of this step's fingerprint, on top of the earlier steps'.
+  claim if succeeds and is_wanted {
+    @timeline.length == old @timeline.length + 1
+      and @tally.prints.sum() % modulus
+        == ((old @tally.prints).sum() + fingerprint(state, step_seed(step))) % modulus
+  }
 
   if not @wants(step) { return }
 
@@ -66,9 +86,48 @@ pub fn Recorder.record(edit self, step: Size, state: Value) fails RecordError {
   @timeline.add(@tally.prints)
 }
 
+// Whether a recorder's fingerprints are an earlier one's, with this step added.
+spec fn Recorder.follows(self, earlier: Recorder, step: Size, state: Value) -> Bool {
+  @request == earlier.request
+    and earlier.tally_for(@tally.outline).added(step, state) returns _
+    and @tally == earlier.tally_for(@tally.outline).added(step, state)
+    and earlier.timeline.added(@tally.prints) returns _
+    and @timeline == earlier.timeline.added(@tally.prints)
+}
+
+// The first step chooses the outline.
+spec fn Recorder.tally_for(self, outline: Outline) -> Tally {
+  if @timeline.length == 0 { Tally.new(outline) } else { @tally }
+}
+
+// Two recorders with the same fingerprints still have, after a step whose states are the same.
+// That such states are divided into the same parts, at the first step, is only tested.
+pub proof fn same_states_are_recorded_alike(
+  before: (Recorder, Recorder),
+  after: (Recorder, Recorder),
+  step: Size,
+  a: Value,
+  b: Value,
+) {
+  require before.0.is_level_with(before.1) and are_same(a, b)
+  require after.0.follows(before.0, step, a) and after.1.follows(before.1, step, b)
+  require before.0.timeline.length > 0 or after.0.tally.outline == after.1.tally.outline
+  claim after.0.is_level_with(after.1)
+
+  same_states_add_the_same(before.0.tally_for(after.0.tally.outline), step, a, b)
+}
+
+spec fn Recorder.is_level_with(self, other: Recorder) -> Bool {
+  @request == other.request and @tally == other.tally and @timeline == other.timeline
+}
+
 // Returns what's been recorded so far. The recorder can carry on afterward.
 pub fn Recorder.recording(self) -> Recording fails RecordError {
   claim fails == (@timeline.length == 0)
+  claim if succeeds {
+    result.outline == @tally.outline and result.timeline == @timeline
+  }
+
   claim if succeeds {
     every _, value in result.values { has_no_ignored_contents(value) }
   }

@@ -42,26 +42,30 @@ spec fn wrapping_sum(print: u64, amount: Int) -> u64 {
   u64.wrap(print + amount)
 }
 
-// What a step adds to one part's print.
-pub spec fn Tally.share(self, step: Size, state: Value, part: Int) -> Int {
-  share_of(Router { outline: @outline, children: @children }, state, step_seed(step), root, part)
+// Returns a copy that has the step too, since a claim can't call a method that edits.
+pub fn Tally.added(self, step: Size, state: Value) -> Tally {
+  var tally = self
+  tally.add(step, state)
+  tally
 }
 
 pub proof fn same_states_add_the_same(tally: Tally, step: Size, a: Value, b: Value) {
   require are_same(a, b)
-  claim every part in 0..tally.prints.size {
+  claim if tally.added(step, a) returns x and tally.added(step, b) returns y { x == y }
+
+  prove every part in 0..tally.prints.size {
     tally.share(step, a, part) == tally.share(step, b, part)
   } by {
-    shares_match(
-      Router { outline: tally.outline, children: tally.children },
-      a,
-      b,
-      step_seed(step),
-      root,
-      part,
-    )
+    shares_match(tally.router(), a, b, step_seed(step), root, part)
   }
 }
+
+// What a step adds to one part's print.
+spec fn Tally.share(self, step: Size, state: Value, part: Int) -> Int {
+  share_of(@router(), state, step_seed(step), root, part)
+}
+
+spec fn Tally.router(self) -> Router { Router { outline: @outline, children: @children } }
 
 type Router { outline: read Outline, children: [List<Size>] }
 

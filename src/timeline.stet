@@ -32,6 +32,10 @@ pub fn Timeline.new(budget: CheckpointBudget) -> Timeline {
 
 pub fn Timeline.add(edit self, take prints: List<u64>) {
   claim @budget == old @budget and @length == old @length + 1
+  claim @checkpoints.last() is some(last) and last.prints == old prints
+  claim every checkpoint in @checkpoints {
+    checkpoint.length == @length or (old @checkpoints).has(checkpoint)
+  }
 
   @length += 1
   @checkpoints.push(Checkpoint { length: @length, prints })
@@ -48,6 +52,13 @@ pub fn Timeline.add(edit self, take prints: List<u64>) {
     drop_every_other(edit @checkpoints, aged + 1)
     @spacing *= 2
   }
+}
+
+// Returns a copy that has the step too, since a claim can't call a method that edits.
+pub fn Timeline.added(self, take prints: List<u64>) -> Timeline {
+  var timeline = self
+  timeline.add(prints)
+  timeline
 }
 
 // Returns the sum of all the parts' prints after `length` steps, if that's still known.
