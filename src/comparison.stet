@@ -32,6 +32,10 @@ pub fn compare(left: Recording, right: Recording) -> Comparison {
       and (left.steps().count() == 1 or result.stretches.size >= 2)
   }
 
+  claim if left.has_prints_of(right) {
+    every stretch in result.stretches { not stretch.differs() }
+  }
+
   proof checkpoints_split_the_run(left.timeline)
   proof checkpoints_split_the_run(right.timeline)
   prove if left.steps() == right.steps() {
@@ -67,12 +71,18 @@ pub fn compare(left: Recording, right: Recording) -> Comparison {
       stretches.size == at and (at == 0 or compared == left.timeline.checkpoints[at - 1].length)
     }
 
+    invariant if left.has_prints_of(right) {
+      (every gap in earlier_gaps { gap == 0 })
+        and every stretch in stretches { not stretch.differs() }
+    }
+
     others = right_prints.get(checkpoint.length) else continue
 
     // The gap between the two sides' running sums only moves while a part differs.
-    var gaps = List.filled(outline.part_count(), u64(0)), differing = List<Size>()
-    for part, print in checkpoint.prints { gaps[left_homes[part]] +%= print }
-    for part, print in others { gaps[right_homes[part]] -%= print }
+    lefts = gathered(checkpoint.prints, left_homes, outline.part_count())
+    rights = gathered(others, right_homes, outline.part_count())
+    gaps = List.filled_by(outline.part_count(), part => lefts[part] -% rights[part])
+    var differing = List<Size>()
     for part, gap in gaps {
       if gap != earlier_gaps[part] { differing.push(part) }
     }
@@ -83,6 +93,13 @@ pub fn compare(left: Recording, right: Recording) -> Comparison {
   }
 
   Comparison { outline, stretches }
+}
+
+// Adds each print to that of its home, among `count` shared parts.
+fn gathered(prints: [u64], homes_of_parts: [Size], count: Size) -> List<u64> {
+  var sums = List.filled(count, u64(0))
+  for part, print in prints { sums[homes_of_parts[part]] +%= print }
+  sums
 }
 
 // Whether these begin at `start`, and leave no step out.

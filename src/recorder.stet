@@ -175,6 +175,10 @@ internal fn Recording.print_over(self, steps: Steps) -> u64? {
   after -% before
 }
 
+internal spec fn Recording.has_prints_of(self, other: Recording) -> Bool {
+  @request == other.request and @outline == other.outline and @timeline == other.timeline
+}
+
 // Whether these steps lie between two checkpoints, so that a replay of them can be checked.
 internal spec fn Recording.can_check(self, steps: Steps) -> Bool {
   start = @request.steps.first

@@ -52,6 +52,10 @@ pub type Search {
 
 // Starts from each side's recording of its whole run.
 pub fn Search.new(left: Recording, right: Recording) -> Search fails SearchError {
+  claim if left.has_prints_of(right) {
+    succeeds and result.next() is :done(:agreed(steps)) and steps == left.steps()
+  }
+
   claim if succeeds { result.expects_repeat_of(left, right) }
   claim if succeeds and result.next() is :replay(next) {
     next.steps.is_narrower_than(left.request.steps)

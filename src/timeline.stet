@@ -135,5 +135,11 @@ pub proof fn checkpoints_split_the_run(timeline: Timeline) {
   require timeline.length >= 1
   claim every checkpoint in timeline.checkpoints { checkpoint.length <= timeline.length }
   claim timeline.checkpoints.last() is some(last) and last.length == timeline.length
+  claim every j in 0..timeline.checkpoints.size {
+    every i in 0..j {
+      timeline.checkpoints[i].length < timeline.checkpoints[j].length
+    }
+  }
+
   claim timeline.length == 1 or timeline.checkpoints[0].length < timeline.length
 }
