@@ -33,6 +33,38 @@ test "swapped values don't cancel out" {
     != fingerprint(:int(2), step_seed(0)) +% fingerprint(:int(1), step_seed(1))
 }
 
+fn expect_apart(a: Value, b: Value) {
+  expect fingerprint(a, step_seed(0)) != fingerprint(b, step_seed(0))
+}
+
+test "every bit of a number changes its fingerprint" (number: u64) {
+  for bit in 0..64 {
+    other = number ^ (1 << bit)
+    expect_apart(:unsigned(number), :unsigned(other))
+    expect_apart(:int(Int.wrap(number)), :int(Int.wrap(other)))
+    (a, b) = (F64.from_bits(number), F64.from_bits(other))
+    if not (a.is_nan() and b.is_nan()) { expect_apart(:float(a), :float(b)) }
+  }
+}
+
+test "so does a byte at the start, the middle or the end of a long text or name" {
+  size = each(1, 40, 300, 70_000)
+  at = each(0, size / 2, size - 1)
+  (a, b) = ("-".repeat(size), "-".repeat(at) + "+" + "-".repeat(size - at - 1))
+  expect_apart(:text(a), :text(b))
+  expect_apart(:bytes(copy a.bytes), :bytes(copy b.bytes))
+  expect_apart(:record([(a, :nothing)]), :record([(b, :nothing)]))
+}
+
+// If two shared a seed, their values could swap unnoticed.
+test "steps and positions have seeds of their own, however far apart" (first: u32, seed: u64) {
+  for bit in 0..56 {
+    far = Int(first) + (1 << bit)
+    expect step_seed(first) != step_seed(far)
+    expect item_seed(seed, first) != item_seed(seed, far)
+  }
+}
+
 // If this has to change, so does the number in envelope.stet's header.
 test "fingerprints stay the same from one build to the next" {
   state = Value.record([
