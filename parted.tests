@@ -188,4 +188,27 @@ test "a large part that goes on differing is reported as unresolved" {
       step 10: [20]
     Later it may have spread further inside [16 to 31].
     """
+  expect found is :diverged(divergence)
+    and divergence.spread.unresolved.map(part => "{part.steps}") == ["steps 32 to 63"]
+}
+
+test "a wave names four places, and counts the rest" {
+  (count, names) = each((4, "[0], [1], [2], [3]"), (6, "[0], [1], [2], [3] and 2 more"))
+  found = search_runs(small, (1, 1), (side, _) => :list(List.filled(count, Value.text(side.name))))
+  expect found is :diverged(divergence) and "{divergence.spread.waves[0]}" == "step 0: {names}"
+}
+
+test "the side that ended early is named" {
+  expect "{search_runs(small, (9, 5), (_, _) => :nothing)}"
+    == "The runs agree in steps 0 to 4, and then the right one ends."
+}
+
+test "a step that has a checkpoint of its own takes just one replay" {
+  whole = Request.whole_run()
+  narrowing = Search.new(
+    record(whole, 100, step => counter(step, false)),
+    record(whole, 100, step => counter(step, step >= 40)),
+  )
+
+  expect narrowing.next() is :replay(wanted) and wanted.steps == Steps { first: 40, last: 40 }
 }

@@ -25,3 +25,8 @@ test "a long list or a wide record is divided into ranges" {
   fields = List.filled_by(20, i => ("f{(19 - i).zero_pad(2)}", Value.nothing))
   expect places(:record(fields), 3) == ["(f00 to f15)", "(f16 to f19)"]
 }
+
+test "a part that doesn't fit leaves the budget to the smaller ones after it" {
+  state = Value.list([:list(List.filled(9, Value.nothing)), :list([:nothing])])
+  expect places(state, 5) == ["[0]", "[1][0]"]
+}

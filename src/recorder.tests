@@ -117,6 +117,26 @@ test "a recording whose checkpoints don't fit its parts is refused" {
   expect Recording.from_bytes(
     Recording { ..recording, outline: Outline {} }.to_bytes()
   ) fails :invalid
+
+  var wider = copy recording.outline
+  _ = wider.add(0, :item(1))
+  expect Recording.from_bytes(Recording { ..recording, outline: wider }.to_bytes()) fails :invalid
+}
+
+test "a recording whose values repeat a name is refused" {
+  values = Map.of_pairs([(Place {}, Value.record([("a", :int(1)), ("a", :int(2))]))])
+  sent = Recording { ..replay_of(:nothing, Outline {}), values }.to_bytes()
+  expect Recording.from_bytes(sent) fails :invalid
+}
+
+test "a replay has no values for a field of what's now a list, or an item of a record" {
+  var focus = Outline {}
+  _ = focus.add(0, :fields("a", "z"))
+  expect replay_of(:list([:int(1)]), focus).values.is_empty()
+
+  focus = Outline {}
+  _ = focus.add(0, :item(0))
+  expect replay_of(:record([("a", :int(1))]), focus).values.is_empty()
 }
 
 fn nested_replay(depth: Int) -> Recording {

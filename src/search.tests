@@ -14,7 +14,9 @@ import ./value { Value }
 fn record(request: Request, first_step: Size, states: [Value]) -> Recording {
   var recorder = Recorder.new(Request.from_bytes(request.to_bytes()))
   for at, state in states { recorder.record(first_step + at, state) }
-  Recording.from_bytes(recorder.recording().to_bytes())
+  recording = Recording.from_bytes(recorder.recording().to_bytes())
+  expect recording.outline.part_count() <= request.budget.parts
+  recording
 }
 
 // Also expects each request to be narrower than the one before.
@@ -25,7 +27,7 @@ fn outcome_of(whole: Request, lefts: [Value], rights: [Value]) -> Outcome {
   loop {
     match search.next() {
       :replay(request) => {
-        expect is_narrower(request, latest)
+        expect is_narrower(request, latest) and request.budget == whole.budget
         search.add(record(request, start, lefts), record(request, start, rights))
         latest = request
       }

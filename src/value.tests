@@ -133,6 +133,7 @@ test "a repeated name is found at any depth, in a narrow or a wide record" {
   var fields = List.filled_by(each(2, 15, 16, 40), i => ("f{i}", Value.int(i)))
   expect repeated_name(:record(fields)) is none
   expect repeated_name(:record(fields + [("f1", Value.ignored(:nothing))])) is none
+  expect repeated_name(:record([("f1", Value.ignored(:nothing))] + fields)) is none
   fields.push(("f1", :nothing))
   expect repeated_name(:list([:unordered([:record([("in", :record(fields))])])])) == "f1"
   expect repeated_name(:ignored(:record(fields))) is none
