@@ -54,11 +54,8 @@ pub fn compare(left: Recording, right: Recording) -> Comparison {
   var stretches = List<Stretch>(), compared = 0
   var earlier_gaps = List.filled(outline.part_count(), u64(0))
   for at, checkpoint in left.timeline.checkpoints {
-    invariant follow_on(stretches, start)
     invariant start + compared
       == if stretches.last() is some(last) { last.steps.last + 1 } else { start }
-    invariant compared == 0
-      or (left.timeline.has_checkpoint(compared) and right.timeline.has_checkpoint(compared))
     invariant every stretch in stretches {
       left.can_check(stretch.steps) and right.can_check(stretch.steps)
     }

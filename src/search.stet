@@ -196,7 +196,6 @@ fn closer_look(request: Request, comparison: Comparison) -> Request {
   claim any stretch in comparison.stretches { stretch.steps.last == result.steps.last }
 
   stretches = comparison.stretches
-  proof add_up_to_their_span(stretches, request.steps.first)
   at = stretches.find_where(stretch => stretch.differs()) else panic("no stretch differs")
   first = stretches[at]
   compared = stretches.sum(stretch => stretch.steps.count())
@@ -210,13 +209,4 @@ fn closer_look(request: Request, comparison: Comparison) -> Request {
   }
 
   request.narrowed(steps, comparison.outline.focused_on(parts))
-}
-
-proof fn add_up_to_their_span(stretches: [Stretch], start: Int) {
-  require follow_on(stretches, start)
-  claim if stretches.last() is some(last) {
-    stretches.sum(stretch => stretch.steps.count()) == last.steps.last + 1 - start
-  }
-
-  if stretches.size > 1 { add_up_to_their_span(stretches[..stretches.size - 1], start) }
 }

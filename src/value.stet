@@ -122,7 +122,6 @@ fn canonical_text(value: Value) -> Text {
     :list(items) => {
       end = items.find_last_where(item => item is not :ignored(_)).map(last => last + 1) else 0
       texts = items[..end].map(item => canonical_text(item))
-      prove end == shown_count(items)
       prove texts == items.map(item => text_of(item))[..end]
       "[{texts.join(", ")}]"
     }

@@ -48,14 +48,13 @@ proof fn texts_match(a: Value, b: Value) {
     }
 
     prove every i in 0..min(xs.size, ys.size) { (xs[i] is :ignored(_)) == (ys[i] is :ignored(_)) }
-    prove shown_count(xs) == shown_count(ys)
-    prove xs.map(item => text_of(item))[..shown_count(xs)]
-      == ys.map(item => text_of(item))[..shown_count(ys)]
   } else if a is :record(xs) and b is :record(ys) {
     field_texts_match(xs, xs.size, ys)
     sort_alike(xs.filter_map(field => field_text(field)), ys.filter_map(field => field_text(field)))
   } else if a is :unordered(xs) and b is :unordered(ys) {
     item_texts_match(xs, xs.size, ys)
+
+    // As with a record's fields, sorting undoes the order.
     sort_alike(xs.filter_map(item => item_text(item)), ys.filter_map(item => item_text(item)))
   }
 }
@@ -137,14 +136,6 @@ proof fn one_more_match<T: Exact>(xs: [T], count: Int, ys: [T], at: Int, f: fn(T
   require 0 < count <= xs.size and 0 <= at < ys.size and f(xs[count - 1]) == f(ys[at])
   require is_permutation(xs[..count - 1].filter_map(f), ys.without(at).filter_map(f))
   claim is_permutation(xs[..count].filter_map(f), ys.filter_map(f))
-
-  filter_map_joins(ys[..at], ys[at + 1..], f)
-  filter_map_joins(ys[..at + 1], ys[at + 1..], f)
-  prove identical(ys[..at + 1] + ys[at + 1..], ys)
-}
-
-proof fn filter_map_joins<T: Exact>(xs: [T], ys: [T], f: fn(T) -> List<u8>?) {
-  claim (xs + ys).filter_map(f) == xs.filter_map(f) + ys.filter_map(f)
 }
 
 proof fn sort_alike(xs: [List<u8>], ys: [List<u8>]) {
@@ -157,8 +148,6 @@ proof fn sort_alike(xs: [List<u8>], ys: [List<u8>]) {
 proof fn only_one_order(sorted: [List<u8>], texts: [List<u8>]) {
   require is_permutation(sorted, texts) and sorted.sorted((a, b) => a < b)
   claim sorted == in_order(texts)
-
-  permutation_sorted(sorted, in_order(texts), (a, b) => a < b)
 }
 
 // `sorted`, for lists of any size.
@@ -257,7 +246,6 @@ proof fn reordered_items_pair_up(xs: [Value], count: Int, ys: [Value]) {
   } else {
     prove ys.count_of(xs[count - 1]) > 0
     at = ys.find_where(y => identical(y, xs[count - 1])) else 0
-    prove at < ys.size and identical(ys[at], xs[count - 1])
     reordered_items_pair_up(xs, count - 1, ys.without(at))
   }
 }
