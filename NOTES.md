@@ -14,9 +14,12 @@
 2. Runs of equal length, with the same budget, keep the same checkpoints.
 3. The order of an unordered field never causes a difference.
 4. The contents of an ignored field never cause a difference.
-5. I'm never told that my runs diverged without being shown values that really differ.
+5. I'm never told that my runs diverged without being shown values that really differ, and each is
+   the one that its side had at that place.
 6. The step that I'm given is the first at which the runs differed, with every field that did.
 7. Each replay that I'm asked for is narrower than the last, so the search ends.
+8. The contents of an ignored field are never put in a recording.
+9. A replay that doesn't repeat its side's run is refused, wherever there's a checkpoint to tell by.
 
 ## Other rules
 - A budget has at least two checkpoints and one part.

@@ -108,20 +108,47 @@ takes at most about half a megabyte. The last replay, of one step, also holds it
 More checkpoints mean fewer replays, and more parts mean fewer values and a more detailed spread.
 
 ## What's proved
+Here, two values are *the same* if the table of states says so. `are_same` in src/value.stet states
+that without printing or hashing anything. The proofs are about calls that return.
+
+**Recording**
 - A recording never has more checkpoints than its budget, and always has one at its last step.
 - Recordings of the same steps, with the same checkpoint budget, have checkpoints at the same steps.
-- Reordering an unordered field or changing an ignored one, at any depth, leaves a value's
-  fingerprint as it was. That it also leaves recordings and the comparison of values alone is only
+- Each step adds the whole state's fingerprint to the recording, however the state is divided into
+  parts. That different values get different fingerprints, and that each goes to the right part, is
+  only tested.
+- States that are the same are recorded with the same fingerprints, given the same parts, whatever
+  their unordered fields' order or their ignored contents. Recordings with the same parts and
+  fingerprints agree, with no replay. That such states are divided into the same parts is only
   tested.
-- A divergence always has a difference, and each difference has two values that print differently,
-  or a value on just one side. That values print alike exactly when they're the same, and that
-  those are the values that were recorded, is only tested.
-- A step or a replay that's refused changes nothing.
+- The values that a recorder puts in a recording hold no ignored contents. That the names of its
+  parts give none away is only tested.
+- A step is refused just when it's wanted, and is out of order or has a repeated name. It then
+  changes nothing. Finding the repeated names is only tested.
+
+**Searching**
+- A divergence always has a difference, and each difference has two values that aren't the same and
+  print differently, or a value on just one side. That those are the values that the left and the
+  right side had at that place is only tested.
+- Each replay covers some of the steps of the request before it, but not all, so a search needs
+  only so many. That it asks for no other parts is only tested.
+- A replay is refused unless it has the request and the steps that were asked for. Once some
+  fingerprints have differed, every replay, down to the last, also has to match the fingerprint that
+  its own side had for those steps. Working that fingerprint out is only tested. Before then, runs
+  of unequal length may need one replay that can't be checked on the longer side.
+- A replay that's refused changes nothing.
 
 ## What's only tested
-- The step, the fields and the spread match a plain model that looks at every field of every step.
-- Each replay covers fewer steps than the last, and no other parts, so a search ends.
+- The step, the fields, their values and the spread match a plain model that looks at every field
+  of every step, in runs of equal and of unequal length.
+- Values that aren't the same never print alike, so the comparison of values misses none.
+- No recording in a search has more parts than its budget.
 - Requests and recordings survive the trip as bytes, and damaged ones are refused.
+
+## What's checked at run time
+`from_bytes` checks a checksum, and that a recording keeps its checkpoint budget and has a
+fingerprint for each part. If fingerprints differed but no values do, the search fails with
+`:unconfirmed`.
 
 Fingerprints have 64 bits, and aren't cryptographic. A difference is very unlikely to slip past
 them by chance, but someone who wants to hide one can.

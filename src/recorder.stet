@@ -100,7 +100,7 @@ spec fn Recorder.tally_for(self, outline: Outline) -> Tally {
   if @timeline.length == 0 { Tally.new(outline) } else { @tally }
 }
 
-// Two recorders with the same fingerprints still have, after a step whose states are the same.
+// If two recorders' fingerprints match, they still do after a step whose states are the same.
 // That such states are divided into the same parts, at the first step, is only tested.
 pub proof fn same_states_are_recorded_alike(
   before: (Recorder, Recorder),
@@ -125,7 +125,7 @@ spec fn Recorder.is_level_with(self, other: Recorder) -> Bool {
 pub fn Recorder.recording(self) -> Recording fails RecordError {
   claim fails == (@timeline.length == 0)
   claim if succeeds {
-    result.outline == @tally.outline and result.timeline == @timeline
+    result.request == @request and result.outline == @tally.outline and result.timeline == @timeline
   }
 
   claim if succeeds {
