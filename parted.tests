@@ -136,6 +136,16 @@ test "the shorter side is checked when its last steps are replayed" {
   expect stray_in_each_replay((100, 45), 41, :right) >= 3
 }
 
+test "a longer run that went wrong, but doesn't in a replay, isn't said to agree" {
+  (length, bad, short) = each((1000, 898, 900), (100_000, 10, 500))
+  whole = Request.whole_run()
+  left = record(whole, length, step => counter(step, step >= bad))
+  right = record(whole, short, step => counter(step, false))
+  expect locate(left, right, (side, wanted) => {
+    record(wanted, if side is :left { length } else { short }, step => counter(step, false))
+  }) fails :not_reproduced(:left, _)
+}
+
 test "recordings with different budgets aren't compared" {
   left = record(Request.whole_run(), 5, _ => :nothing)
   expect Search.new(left, record(Request.whole_run(small), 5, _ => :nothing)) fails :wrong_request(
