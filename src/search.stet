@@ -45,10 +45,8 @@ pub type Search {
 }
   // Until something differs, a replay goes on to the end of the shorter run.
   claim if @spread is none and @progress is :replay(request) { request.steps.last >= @shared.last }
-  // After that, no replay goes unchecked.
-  claim if @spread is not none and @progress is :replay(_) {
-    @left_print is not none and @right_print is not none
-  }
+  // No replay goes unchecked.
+  claim if @progress is :replay(_) { @left_print is not none and @right_print is not none }
 
 // Starts from each side's recording of its whole run.
 pub fn Search.new(left: Recording, right: Recording) -> Search fails SearchError {

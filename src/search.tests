@@ -19,16 +19,24 @@ fn record(request: Request, first_step: Size, states: [Value]) -> Recording {
   recording
 }
 
-// Also expects each request to be narrower than the one before.
 fn outcome_of(whole: Request, lefts: [Value], rights: [Value]) -> Outcome {
+  outcome_with_replays(whole, (lefts, rights), (lefts, rights))
+}
+
+// Also expects each request to be narrower than the one before.
+fn outcome_with_replays(
+  whole: Request,
+  runs: ([Value], [Value]),
+  replays: ([Value], [Value]),
+) -> Outcome {
   start = whole.steps.first
-  var search = Search.new(record(whole, start, lefts), record(whole, start, rights))
+  var search = Search.new(record(whole, start, runs.0), record(whole, start, runs.1))
   var latest = copy whole
   loop {
     match search.next() {
       :replay(request) => {
         expect is_narrower(request, latest) and request.budget == whole.budget
-        search.add(record(request, start, lefts), record(request, start, rights))
+        search.add(record(request, start, replays.0), record(request, start, replays.1))
         latest = request
       }
       :done(outcome) => return outcome
@@ -74,25 +82,52 @@ test "a search finds the model's first step, with its fields and values" (seed: 
   var rng = random.new(seed)
   budget = random_budget(edit rng)
   (lefts, rights) = random_runs(edit rng)
-  check_outcome(Request.whole_run(budget, start), lefts, rights)
+  whole = Request.whole_run(budget, start)
+  check_outcome(outcome_of(whole, lefts, rights), start, lefts, rights)
 }
 
 test "so does a search of runs of unequal length" (seed: u64, start: u32) {
   var rng = random.new(seed)
   budget = random_budget(edit rng)
   (lefts, rights) = unequal_runs(edit rng)
-  check_outcome(Request.whole_run(budget, start), lefts, rights)
+  whole = Request.whole_run(budget, start)
+  check_outcome(outcome_of(whole, lefts, rights), start, lefts, rights)
+}
+
+test "whatever a flaky side does in its replays, an outcome is true of the first runs" (seed: u64) {
+  var rng = random.new(seed)
+  whole = Request.whole_run(random_budget(edit rng))
+  (lefts, rights) = if rng.below(4) == 0 { random_runs(edit rng) } else { unequal_runs(edit rng) }
+  for flaky in Side.all {
+    (own, other) = if flaky is :left { (lefts, rights) } else { (rights, lefts) }
+
+    // It now does as the other side did, and may go wrong somewhere new.
+    var again = List.filled_by(own.size, at => other.get(at) else own[at])
+    if rng.below(2) == 0 {
+      at = rng.below(again.size)
+      mutate(edit again[at], edit rng)
+    }
+
+    (left_again, right_again) = if flaky is :left { (again, rights) } else { (lefts, again) }
+    outcome = outcome_with_replays(
+      whole,
+      (lefts, rights),
+      (left_again, right_again),
+    ) catch :not_reproduced(side, _) {
+      expect side == flaky
+      continue
+    }
+
+    check_outcome(outcome, 0, lefts, rights)
+  }
 }
 
 fn random_budget(edit rng: random.Rng) -> Budget {
   Budget { checkpoints: 2 + rng.below(10), parts: 1 + rng.below(60) }
 }
 
-fn check_outcome(whole: Request, lefts: [Value], rights: [Value]) {
-  start = whole.steps.first
+fn check_outcome(outcome: Outcome, start: Size, lefts: [Value], rights: [Value]) {
   length = min(lefts.size, rights.size)
-  outcome = outcome_of(whole, lefts, rights)
-
   for at, left in lefts[..length] {
     if model_same(left, rights[at]) { continue }
 
