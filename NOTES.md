@@ -19,7 +19,7 @@
 6. The step that I'm given is the first at which the runs differed, with every field that did.
 7. Each replay that I'm asked for is narrower than the last, so the search ends.
 8. The contents of an ignored field are never put in a recording.
-9. A replay that doesn't repeat its side's run is refused, wherever there's a checkpoint to tell by.
+9. A replay that doesn't repeat its side's run is refused.
 
 ## Other rules
 - A budget has at least two checkpoints and one part.
@@ -27,8 +27,8 @@
 - An ignored item still takes up its position in a list.
 - A recording's parts come from the state at its first step. A field that appears later counts
   toward the part around it, which is what the spread then names.
-- Runs of unequal length may need a replay of the shorter one's last steps. The longer side has no
-  checkpoint there, so that one replay isn't checked against its first run.
+- Runs of unequal length may need a replay of the shorter one's last steps. The longer side has to
+  go on to its own next checkpoint, and repeat its run that far.
 - The spread ends at `compared_until`, the last step at which both sides had a checkpoint.
 - Stet's binary format holds values about 80 records deep. If the last replay's values are deeper,
   `to_bytes` fails with `TooDeep`. A search within one program has no such limit.

@@ -100,6 +100,9 @@ The same recordings always lead to the same requests, so to resume a search, fee
 A replay may start from any snapshot before `request.steps.first`. If a side doesn't repeat its own
 run, `add` fails with `:not_reproduced(side, steps)`, and you can try again.
 
+If one run is shorter, a request's `steps` may go past its end, so that the other side's replay can
+be checked. The shorter side can stop where its run did, at `request.compared().last`.
+
 ### Budgets
 Both sides start from the same request, such as
 `Request.whole_run(Budget { checkpoints: 1024, parts: 64 }, first_step: 1)`. The default is 256 of
@@ -132,10 +135,8 @@ that without printing or hashing anything. The proofs are about calls that retur
   right side had at that place is only tested.
 - Each replay covers some of the steps of the request before it, but not all, so a search needs
   only so many. That it asks for no other parts is only tested.
-- A replay is refused unless it has the request and the steps that were asked for. Once some
-  fingerprints have differed, every replay, down to the last, also has to match the fingerprint that
-  its own side had for those steps. Working that fingerprint out is only tested. Before then, runs
-  of unequal length may need one replay that can't be checked on the longer side.
+- A replay is refused unless it has the request and the steps that were asked for, and matches the
+  fingerprint that its own side had for those steps. Working that fingerprint out is only tested.
 - A replay that's refused changes nothing.
 
 ## What's only tested

@@ -52,7 +52,7 @@ pub fn locate<E>(
   var narrowing = Search.new(left, right)
   loop {
     invariant Search.add.calls.size
-        + (if narrowing.next() is :replay(asked) { asked.steps.count() } else { 0 })
+        + (if narrowing.next() is :replay(asked) { asked.compared().count() } else { 0 })
       <= min(left.steps().count(), right.steps().count())
 
     match narrowing.next() {

@@ -101,7 +101,9 @@ fn stray_in_each_replay(lengths: (Size, Size), bad: Int, stray: Side) -> Int {
   while narrowing.next() is :replay(wanted) {
     left = record(wanted, lengths.0, step => counter(step, false))
     right = record(wanted, lengths.1, step => counter(step, step >= bad))
-    for odd in wanted.steps.first..=wanted.steps.last {
+    length = if stray is :left { lengths.0 } else { lengths.1 }
+    own = Steps { first: wanted.steps.first, last: min(wanted.steps.last, length - 1) }
+    for odd in own.first..=own.last {
       for (drift, does_flip) in [(1, false), (0, true)] {
         strayed = record(wanted, wanted.steps.last + 1, step => {
           is_wrong = stray is :right and step >= bad
@@ -115,7 +117,7 @@ fn stray_in_each_replay(lengths: (Size, Size), bad: Int, stray: Side) -> Int {
         (a, b) = if stray is :left { (strayed, right) } else { (left, strayed) }
         expect narrowing.add(a, b) fails :not_reproduced(side, span)
           and side == stray
-          and span == wanted.steps
+          and span == own
       }
     }
 
@@ -131,9 +133,27 @@ test "a side that doesn't repeat its run is refused at every replay, down to the
   expect stray_in_each_replay((100, 100), 41, each(Side.all)) >= 3
 }
 
-test "the shorter side is checked when its last steps are replayed" {
-  expect stray_in_each_replay((45, 100), 41, :left) >= 3
-  expect stray_in_each_replay((100, 45), 41, :right) >= 3
+test "both sides are checked when the shorter one's last steps are replayed" {
+  expect stray_in_each_replay(each((45, 100), (100, 45)), 41, each(Side.all)) >= 3
+}
+
+test "the longer side has to replay past the shorter one's end, and the shorter one may" {
+  whole = Request.whole_run(Budget { checkpoints: 4 })
+  var narrowing = Search.new(
+    record(whole, 100, step => counter(step, false)),
+    record(whole, 45, step => counter(step, false)),
+  )
+
+  :replay(wanted) = narrowing.next() else panic("no replay was asked for")
+  expect wanted.steps == Steps { first: 32, last: 63 }
+  expect wanted.compared() == Steps { first: 32, last: 44 }
+
+  // What it does after its first run's end doesn't count.
+  shorter = record(wanted, each(45, 50, 100), step => counter(step, step >= 45))
+  stopped = record(wanted, each(44, 45, 63), step => counter(step, false))
+  expect narrowing.add(stopped, shorter) fails :cut_short(:left, Steps { first: 32, last: 63 })
+  narrowing.add(record(wanted, 64, step => counter(step, false)), shorter)
+  expect narrowing.next() == :done(:ended_early(:right, Steps { first: 0, last: 44 }))
 }
 
 test "a longer run that went wrong, but doesn't in a replay, isn't said to agree" {

@@ -2,14 +2,14 @@
 
 import bytes { Bytes }
 import ./envelope { ReadError }
-import ./fingerprint { fingerprint, modulus, step_seed }
+import ./fingerprint { fingerprint, modulus, same_values_have_one_fingerprint, step_seed }
 import ./members { values_at }
 import ./outline { Outline }
 import ./place { Place }
 import ./request { Request }
 import ./steps { Steps }
 import ./tally { Tally, same_states_add_the_same }
-import ./timeline { Timeline, equal_lengths_keep_the_same_checkpoints }
+import ./timeline { Timeline, checkpoints_split_the_run, equal_lengths_keep_the_same_checkpoints }
 import ./value { Value, are_same, has_no_ignored_contents, repeated_name }
 
 pub type RecordError = wrong_step(expected: Int, given: Int) | repeated_name(Text) | no_steps
@@ -24,14 +24,23 @@ RecordError is Shown {
   }
 }
 
+// The steps that came after the compared ones, and the sum of their fingerprints.
+data Overrun { length: Size = 0, print: u64 = 0 }
+
+fn Overrun.added(self, step: Size, state: Value) -> Overrun {
+  Overrun { length: @length + 1, print: @print +% fingerprint(state, step_seed(step)) }
+}
+
 pub type Recorder {
   request: Request,
   tally: Tally,
   timeline: Timeline,
   values: Map<Place, Value> = Map(),
+  overrun: Overrun = Overrun {},
 }
   claim @timeline.budget == @request.budget.checkpoints
-  claim @timeline.length <= @request.steps.count()
+  claim @timeline.length <= @request.compared().count()
+  claim @overrun.length == 0 or @timeline.length == @request.compared().count()
   claim every _, value in @values { has_no_ignored_contents(value) }
   claim if @timeline.checkpoints.last() is some(last) {
     last.prints == @tally.prints
@@ -56,14 +65,13 @@ pub fn Recorder.record(edit self, step: Size, state: Value) fails RecordError {
   spec is_wanted = old @request.steps.has(step)
 
   claim fails
-    == (is_wanted
-      and (step != @request.steps.first + old @timeline.length or repeated_name(state) is not none))
+    == (is_wanted and (step != (old self).next_step() or repeated_name(state) is not none))
   claim if fails or not is_wanted { identical(self, old self) }
 
   claim if succeeds and is_wanted { @follows(old self, step, state) }
 
   // The newest checkpoint holds all of this step's fingerprint, on top of the earlier steps'.
-  claim if succeeds and is_wanted {
+  claim if succeeds and @request.compared().has(step) {
     @timeline.length == old @timeline.length + 1
       and @tally.prints.sum() % modulus
         == ((old @tally.prints).sum() + fingerprint(state, step_seed(step))) % modulus
@@ -71,9 +79,14 @@ pub fn Recorder.record(edit self, step: Size, state: Value) fails RecordError {
 
   if not @wants(step) { return }
 
-  expected = @request.steps.first + @timeline.length
+  expected = @next_step()
   if step != expected { fail :wrong_step(expected, step) }
   if repeated_name(state) is some(name) { fail :repeated_name(name) }
+
+  if not @request.compared().has(step) {
+    @overrun = @overrun.added(step, state)
+    return
+  }
 
   if @timeline.length == 0 {
     var outline = copy @request.focus
@@ -86,9 +99,20 @@ pub fn Recorder.record(edit self, step: Size, state: Value) fails RecordError {
   @timeline.add(@tally.prints)
 }
 
+fn Recorder.next_step(self) -> Int { @request.steps.first + @timeline.length + @overrun.length }
+
 // Whether a recorder's fingerprints are an earlier one's, with this step added.
 spec fn Recorder.follows(self, earlier: Recorder, step: Size, state: Value) -> Bool {
+  if not earlier.request.compared().has(step) {
+    return @request == earlier.request
+      and @tally == earlier.tally
+      and @timeline == earlier.timeline
+      and earlier.overrun.added(step, state) returns _
+      and @overrun == earlier.overrun.added(step, state)
+  }
+
   @request == earlier.request
+    and @overrun == earlier.overrun
     and earlier.tally_for(@tally.outline).added(step, state) returns _
     and @tally == earlier.tally_for(@tally.outline).added(step, state)
     and earlier.timeline.added(@tally.prints) returns _
@@ -115,17 +139,24 @@ pub proof fn same_states_are_recorded_alike(
   claim after.0.is_level_with(after.1)
 
   same_states_add_the_same(before.0.tally_for(after.0.tally.outline), step, a, b)
+  same_values_have_one_fingerprint(a, b, step_seed(step))
 }
 
 spec fn Recorder.is_level_with(self, other: Recorder) -> Bool {
-  @request == other.request and @tally == other.tally and @timeline == other.timeline
+  @request == other.request
+    and @tally == other.tally
+    and @timeline == other.timeline
+    and @overrun == other.overrun
 }
 
 // Returns what's been recorded so far. The recorder can carry on afterward.
 pub fn Recorder.recording(self) -> Recording fails RecordError {
   claim fails == (@timeline.length == 0)
   claim if succeeds {
-    result.request == @request and result.outline == @tally.outline and result.timeline == @timeline
+    result.request == @request
+      and result.outline == @tally.outline
+      and result.timeline == @timeline
+      and result.overrun == @overrun
   }
 
   claim if succeeds {
@@ -134,7 +165,13 @@ pub fn Recorder.recording(self) -> Recording fails RecordError {
 
   if @timeline.length == 0 { fail :no_steps }
 
-  Recording { request: @request, outline: @tally.outline, timeline: @timeline, values: @values }
+  Recording {
+    request: @request,
+    outline: @tally.outline,
+    timeline: @timeline,
+    values: @values,
+    overrun: @overrun,
+  }
 }
 
 pub type Recording {
@@ -142,10 +179,12 @@ pub type Recording {
   internal readonly outline: Outline,
   internal readonly timeline: Timeline,
   internal readonly values: Map<Place, Value>,
+  overrun: Overrun = Overrun {},
 }
   claim @timeline.budget == @request.budget.checkpoints
-  claim 1 <= @timeline.length <= @request.steps.count()
+  claim 1 <= @timeline.length <= @request.compared().count()
 
+// Returns the steps that can be compared, which are all but those past a shorter run's end.
 pub fn Recording.steps(self) -> Steps {
   Steps { first: @request.steps.first, last: @request.steps.first + @timeline.length - 1 }
 }
@@ -165,6 +204,19 @@ pub proof fn equal_runs_keep_the_same_checkpoints(a: Recording, b: Recording) {
   equal_lengths_keep_the_same_checkpoints(a.timeline, b.timeline)
 }
 
+// Returns the first step from `step` on that has a checkpoint.
+internal fn Recording.checkpoint_from(self, step: Size) -> Size {
+  require @steps().has(step)
+  claim step <= result <= @steps().last
+  claim @timeline.has_checkpoint(result + 1 - @request.steps.first)
+
+  proof checkpoints_split_the_run(@timeline)
+  start = @request.steps.first
+  found = @timeline.checkpoints.first_where(each => start + each.length > step)
+    else panic("the last step has a checkpoint")
+  start + found.length - 1
+}
+
 // Returns the whole state's fingerprint over just these steps, if they lie between two checkpoints.
 internal fn Recording.print_over(self, steps: Steps) -> u64? {
   claim (result is not none) == @can_check(steps)
@@ -173,6 +225,14 @@ internal fn Recording.print_over(self, steps: Steps) -> u64? {
   before = try @timeline.total_after(steps.first - start)
   after = try @timeline.total_after(steps.last + 1 - start)
   after -% before
+}
+
+// Returns the whole state's fingerprint over the first `length` steps, if that's where the
+// compared ones end, or the recording does.
+internal fn Recording.print_of_first(self, length: Int) -> u64? {
+  compared = try @print_over(@steps())
+  if length == @timeline.length { return compared }
+  if length == @timeline.length + @overrun.length { compared +% @overrun.print } else { none }
 }
 
 internal spec fn Recording.has_prints_of(self, other: Recording) -> Bool {

@@ -16,7 +16,10 @@ pub type Request {
   pub readonly budget: Budget,
   // Its leaves are the parts to look into.
   internal readonly focus: Outline = Outline {},
-}
+  // This many of the steps come after the shorter run's end. They take the longer side on to a
+  // checkpoint of its first recording, so that its replay can be checked.
+  internal readonly overrun: Size = 0,
+} where overrun <= steps.last - steps.first
 
 // The last step for which a count of steps still fits in a Size.
 const highest_step = (1 << 56) - 1
@@ -28,11 +31,28 @@ pub fn Request.whole_run(budget: Budget = Budget {}, first_step: Size = 0) -> Re
   Request { steps: Steps { first: first_step, last: highest_step }, budget }
 }
 
+// Returns the steps in which the two sides will be compared. That's all of them, unless one side's
+// run ends before they do. That side needn't go any further.
+pub fn Request.compared(self) -> Steps {
+  Steps { first: @steps.first, last: @steps.last - @overrun }
+}
+
 // Once the interval is down to one step, a recording holds the parts' actual values too.
-pub fn Request.wants_values(self) -> Bool { @steps.count() == 1 }
+pub fn Request.wants_values(self) -> Bool { @compared().count() == 1 }
 
 internal fn Request.narrowed(self, steps: Steps, take focus: Outline) -> Request {
-  Request { steps, budget: @budget, focus }
+  Request { steps, budget: @budget, focus, overrun: 0 }
+}
+
+// Asks to compare the whole state in `compared`, and to carry on from there until `last`.
+internal fn Request.running_on(self, compared: Steps, last: Size) -> Request {
+  require compared.last <= last
+
+  Request {
+    steps: Steps { first: compared.first, last },
+    budget: @budget,
+    overrun: last - compared.last,
+  }
 }
 
 // Returns the parts of the state that will be looked at in detail.

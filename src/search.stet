@@ -3,7 +3,6 @@
 import ./comparison { Comparison, Stretch, compare, follow_on }
 import ./difference { differences }
 import ./outcome { Outcome, Side, confirm }
-import ./outline { Outline }
 import ./recorder { Recording }
 import ./request { Request }
 import ./spread { Spread, spread_in }
@@ -44,7 +43,9 @@ pub type Search {
   spread: Spread? = none,
 }
   // Until something differs, a replay goes on to the end of the shorter run.
-  claim if @spread is none and @progress is :replay(request) { request.steps.last >= @shared.last }
+  claim if @spread is none and @progress is :replay(request) {
+    request.compared().last >= @shared.last
+  }
   // No replay goes unchecked.
   claim if @progress is :replay(_) { @left_print is not none and @right_print is not none }
 
@@ -56,17 +57,18 @@ pub fn Search.new(left: Recording, right: Recording) -> Search fails SearchError
 
   claim if succeeds { result.expects_repeat_of(left, right) }
   claim if succeeds and result.next() is :replay(next) {
-    next.steps.is_narrower_than(left.request.steps)
-      and left.steps().covers(next.steps)
-      and right.steps().covers(next.steps)
+    next.compared().is_narrower_than(left.request.steps)
+      and left.steps().covers(result.steps_for(:left, next))
+      and right.steps().covers(result.steps_for(:right, next))
   }
 
   if right.request != left.request { fail :wrong_request(:right) }
 
   (left_last, right_last) = (left.steps().last, right.steps().last)
+  shared = if left_last < right_last { left.steps() } else { right.steps() }
   var search = Search {
-    progress: :replay(left.request),
-    shared: if left_last < right_last { left.steps() } else { right.steps() },
+    progress: :done(:agreed(shared)),
+    shared,
     shorter: if left_last < right_last {
       :left
     } else if right_last < left_last {
@@ -90,47 +92,62 @@ pub fn Search.add(edit self, left: Recording, right: Recording) fails SearchErro
   // It takes just the replays that were asked for and repeat their runs, the last one included.
   claim (succeeds or fails :unconfirmed(_))
     == (old @progress is :replay(asked)
-      and is_faithful(left, asked, old @left_print)
-      and is_faithful(right, asked, old @right_print))
+      and is_faithful(left, asked, (old self).steps_for(:left, asked), old @left_print)
+      and is_faithful(right, asked, (old self).steps_for(:right, asked), old @right_print))
   claim if succeeds { @expects_repeat_of(left, right) }
   claim if succeeds and @next() is :replay(next) {
-    (old self).next() is :replay(asked) and next.steps.is_narrower_than(asked.steps)
+    (old self).next() is :replay(asked) and next.steps.is_narrower_than(asked.compared())
   }
 
   :replay(request) = @progress else fail :already_done
-  check_replay(:left, left, request, @left_print)
-  check_replay(:right, right, request, @right_print)
+  @check_replay(:left, left, request, @left_print)
+  @check_replay(:right, right, request, @right_print)
   @advance(left, right)
 }
 
-spec fn is_faithful(replay: Recording, request: Request, earlier: u64?) -> Bool {
+// Returns the steps that a side has to repeat. The shorter one may stop where its run did.
+fn Search.steps_for(self, side: Side, request: Request) -> Steps {
+  if @shorter == side { request.compared() } else { request.steps }
+}
+
+spec fn is_faithful(replay: Recording, request: Request, steps: Steps, earlier: u64?) -> Bool {
   replay.request == request
-    and replay.steps() == request.steps
-    and (earlier is none or replay.print_over(request.steps) == earlier)
+    and replay.steps() == request.compared()
+    and replay.print_of_first(steps.count()) is some(print)
+    and print == earlier
 }
 
 // Whether each side's next replay will be checked against its own recording.
 spec fn Search.expects_repeat_of(self, left: Recording, right: Recording) -> Bool {
   :replay(request) = @progress else return true
-  @left_print == left.print_over(request.steps) and @right_print == right.print_over(request.steps)
+  @left_print == left.print_over(@steps_for(:left, request))
+    and @right_print == right.print_over(@steps_for(:right, request))
 }
 
 // A replay that went another way than its first run would lead to some other divergence.
-fn check_replay(side: Side, replay: Recording, request: Request, earlier: u64?) fails SearchError {
-  steps = request.steps
+fn Search.check_replay(self, side: Side, replay: Recording, request: Request, earlier: u64?)
+    fails SearchError {
+  steps = @steps_for(side, request)
   if replay.request != request { fail :wrong_request(side) }
-  if replay.steps() != steps { fail :cut_short(side, steps) }
-  if earlier is not none and replay.print_over(steps) != earlier {
-    fail :not_reproduced(side, steps)
-  }
+  if replay.steps() != request.compared() { fail :cut_short(side, steps) }
+
+  print = replay.print_of_first(steps.count()) else fail :cut_short(side, steps)
+  if print != earlier { fail :not_reproduced(side, steps) }
 }
 
 fn Search.advance(edit self, left: Recording, right: Recording) fails SearchError {
+  proved require @spread is not none
+    or @ends_like(left, right)
+    or (left.steps() == right.steps() and left.steps().last >= @shared.last)
+  claim if succeeds { @expects_repeat_of(left, right) }
+
   request = left.request
   comparison = compare(left, right)
   seen = spread_in(comparison) else {
     if @spread is not none { fail :unconfirmed(request.steps) }
-    return @go_on(@after_agreement(request, comparison), none, left, right)
+
+    longer = if @shorter is some(:left) { right } else { left }
+    return @go_on(@after_agreement(longer, comparison), none, left, right)
   }
 
   spread = if @spread is some(earlier) { earlier.refined(seen) } else { seen }
@@ -143,6 +160,15 @@ fn Search.advance(edit self, left: Recording, right: Recording) fails SearchErro
   }
 }
 
+// Whether these recordings cover just the two whole runs.
+spec fn Search.ends_like(self, left: Recording, right: Recording) -> Bool {
+  match @shorter {
+    some(:left) => @shared == left.steps() and right.steps().covers(@shared)
+    some(:right) => @shared == right.steps() and left.steps().covers(@shared)
+    none => @shared == left.steps() and @shared == right.steps()
+  }
+}
+
 fn Search.go_on(
   edit self,
   take progress: Progress,
@@ -151,26 +177,28 @@ fn Search.go_on(
   right: Recording,
 ) {
   proved require if progress is :replay(request) {
-    if spread is none {
-      request.steps.last >= @shared.last
-    } else {
-      left.can_check(request.steps) and right.can_check(request.steps)
-    }
+    (spread is not none or request.compared().last >= @shared.last)
+      and left.can_check(@steps_for(:left, request))
+      and right.can_check(@steps_for(:right, request))
   }
 
+  claim identical(@progress, old progress) and @expects_repeat_of(left, right)
+
   if progress is :replay(request) {
-    @left_print = left.print_over(request.steps)
-    @right_print = right.print_over(request.steps)
+    @left_print = left.print_over(@steps_for(:left, request))
+    @right_print = right.print_over(@steps_for(:right, request))
   }
 
   (@progress, @spread) = (progress, spread)
 }
 
-// The longer run may have no checkpoint where the shorter one ends. Those steps need a replay.
-fn Search.after_agreement(self, request: Request, comparison: Comparison) -> Progress {
+// The longer run may have no checkpoint where the shorter one ends. Those steps need a replay,
+// which goes on to its next checkpoint.
+fn Search.after_agreement(self, longer: Recording, comparison: Comparison) -> Progress {
   next = if comparison.stretches.last() is some(last) { last.steps.last + 1 } else { @shared.first }
   if next <= @shared.last {
-    :replay(request.narrowed(Steps { first: next, last: @shared.last }, Outline {}))
+    compared = Steps { first: next, last: @shared.last }
+    :replay(longer.request.running_on(compared, longer.checkpoint_from(compared.last)))
   } else if @shorter is some(side) {
     :done(:ended_early(side, @shared))
   } else {
@@ -184,10 +212,10 @@ fn Search.after_agreement(self, request: Request, comparison: Comparison) -> Pro
 fn closer_look(request: Request, comparison: Comparison) -> Request {
   proved require follow_on(comparison.stretches, request.steps.first)
   proved require every stretch in comparison.stretches {
-    stretch.steps.is_narrower_than(request.steps)
+    stretch.steps.is_narrower_than(request.compared())
   }
 
-  claim result.steps.is_narrower_than(request.steps)
+  claim result.overrun == 0 and result.steps.is_narrower_than(request.compared())
   claim comparison.stretches.first_where(stretch => stretch.differs()) is some(earliest)
     and result.steps.first == earliest.steps.first
     and result.steps.covers(earliest.steps)
