@@ -204,6 +204,21 @@ test "a difference of one step is known to have healed at the next" {
     and divergence.spread.agreed_again() == Steps { first: 78, last: 499 }
 }
 
+test "a difference isn't said to die out if the runs' last steps weren't compared" {
+  found = search_runs(small, (400, 120), (side, step) => {
+    counter(step, side is :right and (step == 10 or step >= 64))
+  })
+
+  expect found is :diverged(divergence) and divergence.spread.agreed_again() is none
+  expect "{found}" == """
+    The runs parted at step 10:
+      flag: false on the left, true on the right
+    How it spread:
+      step 10: flag
+    One run is shorter, so the spread leaves out steps 64 to 119.
+    """
+}
+
 test "a large part that goes on differing is reported as unresolved" {
   found = search_runs(Budget { checkpoints: 8, parts: 20 }, (64, 64), (side, step) => {
     :list(List.filled_by(64, at => {
