@@ -223,8 +223,12 @@ fn check_spread(seed: u64, make_runs: fn(edit random.Rng) -> (List<Value>, List<
     expect healed is not none
   }
 
+  // A difference that died out never comes back, for as long as both runs go on.
   if healed is some(steps) {
-    for step in steps.first..=steps.last { expect model_same(lefts[step], rights[step]) }
+    expect steps.last < min(lefts.size, rights.size)
+    for step in steps.first..min(lefts.size, rights.size) {
+      expect model_same(lefts[step], rights[step])
+    }
   }
 }
 
