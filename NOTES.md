@@ -20,6 +20,7 @@
 7. Each replay that I'm asked for is narrower than the last, so the search ends.
 8. The contents of an ignored field are never put in a recording.
 9. A replay that doesn't repeat its side's run is refused.
+10. I'm never told that a difference died out if it came back while both runs went on.
 
 ## Other rules
 - A budget has at least two checkpoints and one part.
@@ -29,6 +30,7 @@
   toward the part around it, which is what the spread then names.
 - Runs of unequal length may need a replay of the shorter one's last steps. The longer side has to
   go on to its own next checkpoint, and repeat its run that far.
-- The spread ends at `compared_until`, the last step at which both sides had a checkpoint.
+- The spread ends at `compared_until`, the last step at which both sides had a checkpoint. The
+  printed report names any steps that both runs have after that.
 - Stet's binary format holds values about 80 records deep. If the last replay's values are deeper,
   `to_bytes` fails with `TooDeep`. A search within one program has no such limit.

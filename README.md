@@ -81,6 +81,8 @@ with the ids as names, and the search can go down to one item's field.
 - `found.spread.unresolved` lists large parts that went on differing after the replayed steps, so
   that the difference may have spread further inside them. A larger budget of parts shows more.
 - `found.spread.agreed_again()` gives the final steps in which the runs agree, if it died out.
+- `found.spread.left_out` gives any last steps of a shorter run that the spread doesn't cover. Then
+  `agreed_again()` is none, since it can't tell. To cover them, record both runs to the same step.
 
 ### On two machines
 Requests and recordings have `to_bytes` and `from_bytes`, which detects damage. The package does no

@@ -143,7 +143,7 @@ fn Search.advance(edit self, left: Recording, right: Recording) fails SearchErro
 
   request = left.request
   comparison = compare(left, right)
-  seen = spread_in(comparison) else {
+  seen = spread_in(comparison, min(left.steps().last, right.steps().last)) else {
     if @spread is not none { fail :unconfirmed(request.steps) }
 
     longer = if @shorter is some(:left) { right } else { left }

@@ -199,6 +199,10 @@ fn check_spread(seed: u64, make_runs: fn(edit random.Rng) -> (List<Value>, List<
   expect divergence.step <= end < min(lefts.size, rights.size)
   if is_equal_length { expect end == lefts.size - 1 }
 
+  last_shared = min(lefts.size, rights.size) - 1
+  expect divergence.spread.left_out
+    == if end < last_shared { Steps { first: end + 1, last: last_shared } } else { none }
+
   onsets = model_onsets(lefts[..end + 1], rights)
   waves = divergence.spread.waves
 

@@ -21,10 +21,12 @@ pub type Spread {
   // Nothing differed after this step.
   differed_until: Size,
   pub readonly compared_until: Size,
+  // Both runs have these later steps, but the longer one has no checkpoint among them.
+  pub readonly left_out: Steps?,
 }
 
-// Returns none if nothing differed.
-pub fn spread_in(comparison: Comparison) -> Spread? {
+// Returns none if nothing differed. Both recordings go on at least to `last_shared`.
+pub fn spread_in(comparison: Comparison, last_shared: Size) -> Spread? {
   last_differing = try comparison.stretches.last_where(stretch => stretch.differs())
   last = try comparison.stretches.last()
 
@@ -45,6 +47,11 @@ pub fn spread_in(comparison: Comparison) -> Spread? {
     part_ends: Map.of_pairs(ends.map((part, end) => (comparison.outline.place(part), end))),
     differed_until: last_differing.steps.last,
     compared_until: last.steps.last,
+    left_out: if last.steps.last < last_shared {
+      Steps { first: last.steps.last + 1, last: last_shared }
+    } else {
+      none
+    },
   }
 }
 
@@ -69,12 +76,14 @@ internal fn Spread.refined(self, closer: Spread) -> Spread {
     part_ends,
     differed_until: if @differed_until > end { @differed_until } else { closer.differed_until },
     compared_until: @compared_until,
+    left_out: @left_out,
   }
 }
 
 // If the difference died out, returns the final steps in which the runs are known to agree again.
+// It may have come back in steps that were left out, so then this is none.
 pub fn Spread.agreed_again(self) -> Steps? {
-  if @differed_until >= @compared_until { return none }
+  if @left_out is not none or @differed_until >= @compared_until { return none }
 
   Steps { first: @differed_until + 1, last: @compared_until }
 }
@@ -98,6 +107,10 @@ Spread is Shown {
     if not @unresolved.is_empty() {
       places = @unresolved.map(part => part.place)
       out.add("\nLater it may have spread further inside {summary(places)}.")
+    }
+
+    if @left_out is some(steps) {
+      out.add("\nOne run is shorter, so the spread leaves out {steps}.")
     }
 
     if @agreed_again() is some(steps) { out.add("\nThe runs agree again in {steps}.") }
