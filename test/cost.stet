@@ -3,21 +3,31 @@
 import parted { Budget, Recorder, Recording, Request, Value }
 import tasks
 
-// Each search here needs under a tenth of this time, and under half of this memory.
-const limits = tasks.Limits { cpu: :total(10s), memory: 512 << 20 }
+// Each search here needs only a small share of this time, and of this memory.
+const limits = tasks.Limits { cpu: :total(10s), memory: 1 << 30 }
 
-table Shape | size: Int {
-  flag      | 1
-  ids       | 200_000
-  chain     | 10_000
+// Each shape holds `size` flags. A chain has just one, at its far end.
+type Shape = list | ids | entities | unordered | chain
+
+data Case {
+  shape: Shape,
+  size: Size,
+  length: Size = 2,
+  budget: Budget,
+  // Otherwise only the last flag differs.
+  do_all_differ: Bool = false,
 }
 
-// If `is_off`, the last item differs.
-fn Shape.state(self, is_off: Bool) -> Value {
-  last = @size - 1
-  match self {
-    :flag => :bool(is_off)
-    :ids => :record(List.filled_by(@size, at => ("boat{at}", Value.bool(is_off and at == last))))
+fn Case.state(self, is_off: Bool) -> Value {
+  flags = List.filled_by(@size, at => Value.bool(is_off and (@do_all_differ or at == @size - 1)))
+  match @shape {
+    :list => :list(flags)
+    :ids => :record(List.filled_by(@size, at => ("boat{at}", flags[at])))
+    :entities => {
+      boats = List.filled_by(@size, at => ("boat{at}", Value.record([("flag", flags[at])])))
+      :record([("boats", :record(boats))])
+    }
+    :unordered => :unordered(flags)
     :chain => {
       var link = Value.bool(is_off)
       for _ in 0..@size { link = :record([("next", link)]) }
@@ -26,13 +36,15 @@ fn Shape.state(self, is_off: Bool) -> Value {
   }
 }
 
-data Case { shape: Shape, length: Size = 2, budget: Budget = Budget {} }
+fn Case.difference_count(self) -> Int {
+  if @do_all_differ and @shape is :list | :ids | :entities { @size } else { 1 }
+}
 
 // The right side is off from halfway through its run.
 fn Case.record(self, is_right: Bool, request: Request) -> Recording {
   var recorder = Recorder.new(request)
   for step in request.steps.first..min(@length, request.steps.last + 1) {
-    recorder.record(step, @shape.state(is_right and step >= @length / 2))
+    recorder.record(step, @state(is_right and step >= @length / 2))
   }
 
   recorder.recording()
@@ -44,7 +56,9 @@ fn Case.is_solved(self) -> Bool {
     @record(side is :right, request)
   })
 
-  outcome is :diverged(found) and found.step == @length / 2 and found.differences.size == 1
+  outcome is :diverged(found)
+    and found.step == @length / 2
+    and found.differences.size == @difference_count()
 }
 
 fn Case.passes(self) -> Bool {
@@ -58,11 +72,19 @@ fn Case.passes(self) -> Bool {
 }
 
 fn main() -> u8 {
-  cases = [
-    Case { shape: :flag, length: 2_000_000, budget: Budget { checkpoints: 500_000 } },
-    Case { shape: :ids, budget: Budget { parts: 400_000 } },
-    Case { shape: :chain },
-  ]
+  var cases = List<Case>()
+  for checkpoints in [2, 256, 10_000, 500_000] {
+    cases.push(Case { shape: :list, size: 1, length: 2_000_000, budget: Budget { checkpoints } })
+  }
+
+  for shape in Shape.all {
+    size = if shape is :chain { 10_000 } else { 100_000 }
+    for parts in [1, 256, 400_000] {
+      for do_all_differ in [false, true] {
+        cases.push(Case { shape, size, budget: Budget { parts }, do_all_differ })
+      }
+    }
+  }
 
   if cases.count(case => not case.passes()) == 0 { 0 } else { 1 }
 }
