@@ -3,7 +3,7 @@
 ## Open questions
 - **How are older checkpoints thinned?** SPEC.md doesn't say. A divergence is as likely to be early
   as late, so the older ones stay evenly spaced, and their spacing doubles when they no longer fit.
-  A quarter of the budget keeps every one of the latest steps.
+  A quarter of the budget, up to 256 checkpoints, keeps every one of the latest steps.
 - **Does a difference count if it heals before the next checkpoint?** It does here. So a recorder
   has to be given every step, and not only those that become checkpoints.
 - **What if only one side marks a field?** The mark is part of the state, so that's a difference.

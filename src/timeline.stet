@@ -73,8 +73,11 @@ pub fn Timeline.total_after(self, length: Int) -> u64? {
   total
 }
 
+// Most steps move all of the latest checkpoints down by one, so their number sets a step's cost.
+const max_latest = 256
+
 // A quarter of the budget, rounded up, goes to the latest steps.
-fn latest_count(budget: CheckpointBudget) -> Size { (budget + 3) / 4 }
+fn latest_count(budget: CheckpointBudget) -> Size { min((budget + 3) / 4, max_latest) }
 
 // Of the first `count` checkpoints, keeps the second, the fourth and so on.
 fn drop_every_other(edit checkpoints: List<Checkpoint>, count: Size) {

@@ -10,6 +10,11 @@ test "older checkpoints are thinned once the budget is used up" {
   expect lengths_after(100, budget: 8) == [16, 32, 48, 64, 80, 96, 99, 100]
 }
 
+test "a large budget goes to older checkpoints, apart from 256 for the latest steps" {
+  expect lengths_after(3256, budget: 2000)
+    == List.filled_by(1500, at => 2 * (at + 1)) + List.filled_by(256, at => 3001 + at)
+}
+
 test "at every length, the budget is kept and well used, and each checkpoint has its own prints" {
   budget = each(2, 3, 4, 5, 6, 7, 8, 13, 64)
   var timeline = Timeline.new(budget)
