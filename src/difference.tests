@@ -1,5 +1,5 @@
 import random
-import ./members { values_at }
+import ./outline { Outline, root }
 import ./samples { disguised, matches_model, model_same, mutate, random_value }
 
 fn texts(left: Value, right: Value) -> List<Text> {
@@ -50,9 +50,11 @@ test "each difference has the values that its two sides hold at its place" (seed
   right = if right is :list(_) { right } else { :list([right]) }
 
   // With a range, each item is recorded by itself, so one side may lack a whole entry.
-  for place in [Place {}, Place {}.then(:items(0, 99))] {
+  var ranged = Outline {}
+  _ = ranged.add(root, :items(0, 99))
+  for focus in [Outline {}, ranged] {
     for (a, b) in [(left, right), (right, left)] {
-      expect matches_model(differences(values_at(a, [place]), values_at(b, [place])), a, b)
+      expect matches_model(differences(focus.values_in(a), focus.values_in(b)), a, b)
     }
   }
 }

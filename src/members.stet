@@ -1,40 +1,22 @@
-// Finds what a state holds at a place. Whatever is ignored isn't there.
+// Finds what a state holds, a level at a time. Whatever is ignored isn't there.
 
-import ./place { Place, Segment }
-import ./value { Value, has_no_ignored_contents, without_ignored }
+import ./place { Segment }
+import ./value { Value }
 
 // A record's field or a list's item. An unordered collection has none, as its items have no place.
 pub data Member { segment: Segment, value: read Value }
 
-// Returns a list's items in order, or a record's fields by name: all, or those that `within`
-// covers.
-pub fn members_of(value: Value, within: Segment? = none) -> List<Member> {
-  from value
-
+// Returns a list's items in order, or a record's fields by name.
+pub fn members_of(value: Value) -> List<Member> {
   var members = List<Member>()
   match value {
-    :list(items) => {
-      (start, end) = match within {
-        none => (0, items.size)
-        some(:item(index)) => (index, index + 1)
-        some(:items(first, last)) => (first, last + 1)
-        some(:field(_) | :fields(_, _)) => (0, 0)
-      }
-
-      // The list may be shorter now than when the segment was chosen.
-      for index in start..min(end, items.size) {
-        members.push(Member { segment: :item(index), value: items[index] })
-      }
+    :list(items) => for index, item in items {
+      members.push(Member { segment: :item(index), value: item })
     }
     :record(fields) => {
-      var chosen = List<Int>()
-      for at, (name, _) in fields {
-        if within is some(segment) and not segment.has_name(name) { continue }
-        chosen.push(at)
-      }
-
-      chosen.sort_with((a, b) => fields[a].0 < fields[b].0)
-      for at in chosen {
+      var order = List.filled_by(fields.size, at => at)
+      order.sort_with((a, b) => fields[a].0 < fields[b].0)
+      for at in order {
         members.push(Member { segment: :field(fields[at].0), value: fields[at].1 })
       }
     }
@@ -45,43 +27,53 @@ pub fn members_of(value: Value, within: Segment? = none) -> List<Member> {
   members
 }
 
-// Returns what's directly inside a place, or in its range.
-pub fn members_at(state: Value, place: Place) -> List<Member> {
-  from state
+// What a state has at a place. A state can change shape, so a place from another step may be
+// missing.
+pub type Contents = missing | value(read Value) | range(List<Member>)
 
-  value = value_at(state, place) else return []
-  members_of(value, place.range())
+// Returns what's directly inside a value, or in a range.
+pub fn Contents.members(take self) -> List<Member> {
+  match take self {
+    :missing => []
+    :value(value) => members_of(value)
+    :range(members) => members
+  }
 }
 
-// Copies what's at each place, without any ignored contents. A range gives each of its members.
-pub fn values_at(state: Value, places: [Place]) -> Map<Place, Value> {
-  claim every _, value in result { has_no_ignored_contents(value) }
+// Returns what each segment picks from these members, which have to be in order.
+pub fn split(take members: List<Member>, segments: [Segment]) -> List<Contents> {
+  from members
 
-  var values = Map<Place, Value>()
-  for place in places {
-    if place.range() is not none {
-      for member in members_at(state, place) {
-        values[place.then(member.segment)] = without_ignored(member.value)
+  var found = List<Contents>()
+  for segment in segments {
+    rest = members[members.partition_point(member => comes_before(member, segment))..]
+    picked = rest[..rest.partition_point(member => is_picked(member, segment))]
+    found.push(
+      if segment.is_range() {
+        :range(copy picked)
+      } else if picked.is_empty() {
+        :missing
+      } else {
+        :value(picked[0].value)
       }
-    } else if value_at(state, place) is some(value) and value is not :ignored(_) {
-      values[place] = without_ignored(value)
-    }
+    )
   }
 
-  values
+  found
 }
 
-// For a range, this is the list or the record that it's a range of.
-fn value_at(state: Value, place: Place) -> read Value? {
-  from state
-
-  var value: read Value = state
-  for segment in place.segments {
-    if segment.is_range() { break }
-
-    members = members_of(value, segment)
-    value = (try members.first()).value
+fn comes_before(member: Member, segment: Segment) -> Bool {
+  match (member.segment, segment) {
+    (:item(index), :item(first) | :items(first, _)) => index < first
+    (:field(name), :field(first) | :fields(first, _)) => name < first
+    else => false
   }
+}
 
-  value
+fn is_picked(member: Member, segment: Segment) -> Bool {
+  match member.segment {
+    :item(index) => segment.has_index(index)
+    :field(name) => segment.has_name(name)
+    :items(_, _) | :fields(_, _) => panic("a member is never a range")
+  }
 }

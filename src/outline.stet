@@ -1,8 +1,8 @@
 // Divides a state into layers of parts, each of which gets a fingerprint of its own.
 
-import ./members { Member, members_at }
+import ./members { Contents, Member, split }
 import ./place { Place, Segment }
-import ./value { Value }
+import ./value { Value, has_no_ignored_contents, without_ignored }
 
 // The whole state is always one of the parts.
 pub type PartBudget = Size where it >= 1
@@ -90,16 +90,56 @@ pub fn Outline.focused_on(self, parts: [Size]) -> Outline {
   @only(is_kept)
 }
 
+// Returns each leaf, with what `state` has there. It goes through each list or record just once.
+fn Outline.leaves_in(self, state: Value) -> List<(Size, Contents)> {
+  from state
+
+  var leaves = List<(Size, Contents)>(), found = List.filled(@part_count(), Contents.missing)
+  if state is not :ignored(_) { found[root] = :value(state) }
+  for part, children in @children() {
+    contents = replace(edit found[part], :missing)
+    if children.is_empty() {
+      leaves.push((part, contents))
+    } else {
+      segments = children.map(child => copy @branch(child).segment)
+      for at, inside in take split(contents.members(), segments) { found[children[at]] = inside }
+    }
+  }
+
+  leaves
+}
+
+// Copies what's at each leaf, without any ignored contents. A range gives each of its members.
+pub fn Outline.values_in(self, state: Value) -> Map<Place, Value> {
+  claim every _, value in result { has_no_ignored_contents(value) }
+
+  var values = Map<Place, Value>()
+  for (leaf, contents) in @leaves_in(state) {
+    place = @place(leaf)
+    match contents {
+      :missing => {}
+      :value(value) => values[place] = without_ignored(value)
+      :range(members) => for member in members {
+        values[place.then(member.segment)] = without_ignored(member.value)
+      }
+    }
+  }
+
+  values
+}
+
 // Divides the leaves by what `state` has in them, a layer at a time, while the budget lasts.
 pub fn Outline.divide(edit self, state: Value, budget: PartBudget) {
   claim @part_count() <= max(old @part_count(), budget)
 
-  var waiting = Deque<Size>()
-  for leaf in @leaves() { waiting.push_back(leaf) }
-  while @part_count() < budget and waiting.pop_front() is some(part) {
-    segments = segments_covering(members_at(state, @place(part)))
+  var waiting = Deque.of(@leaves_in(state))
+  while @part_count() < budget and waiting.pop_front() is some((part, contents)) {
+    members = contents.members()
+    segments = segments_covering(members)
     if @part_count() + segments.size > budget { continue }
-    for segment in segments { waiting.push_back(@add(part, segment)) }
+    for at, inside in take split(members, segments) {
+      waiting.push_back((@add(part, segments[at]), inside))
+    }
   }
 }
 

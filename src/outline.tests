@@ -30,3 +30,14 @@ test "a part that doesn't fit leaves the budget to the smaller ones after it" {
   state = Value.list([:list(List.filled(9, Value.nothing)), :list([:nothing])])
   expect places(state, 5) == ["[0]", "[1][0]"]
 }
+
+test "a range takes the members between its ends, though those ends have gone" {
+  var focus = Outline {}
+  _ = focus.add(root, :fields("b", "f"))
+  _ = focus.add(root, :field("h"))
+  state = Value.record(["i", "e", "a", "g", "c"].map(name => ("{name}", Value.nothing)))
+  expect focus.values_in(state).keys().map(place => "{place}") == ["c", "e"]
+
+  focus.divide(state, 99)
+  expect focus.leaves().map(part => "{focus.place(part)}") == ["h", "c", "e"]
+}

@@ -3,7 +3,6 @@
 import bytes { Bytes }
 import ./envelope { ReadError }
 import ./fingerprint { fingerprint, modulus, same_values_have_one_fingerprint, step_seed }
-import ./members { values_at }
 import ./outline { Outline }
 import ./place { Place }
 import ./request { Request }
@@ -92,7 +91,7 @@ pub fn Recorder.record(edit self, step: Size, state: Value) fails RecordError {
     var outline = copy @request.focus
     outline.divide(state, @request.budget.parts)
     @tally = Tally.new(outline)
-    if @request.wants_values() { @values = values_at(state, @request.parts()) }
+    if @request.wants_values() { @values = @request.focus.values_in(state) }
   }
 
   @tally.add(step, state)
