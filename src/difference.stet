@@ -29,33 +29,46 @@ fn are_different(left: read Value?, right: read Value?) -> Bool {
 // Returns the innermost places at which two sets of values differ.
 pub fn differences(left: Map<Place, Value>, right: Map<Place, Value>) -> List<Difference> {
   var found = List<Difference>()
-  for place, value in left { collect(place, value, right.get(place), edit found) }
+  for place, value in left {
+    var at = copy place
+    collect(edit at, value, right.get(place), edit found)
+  }
+
   for place, value in right {
-    if not left.has(place) { collect(place, none, value, edit found) }
+    if not left.has(place) { add_if_different(place, none, value, edit found) }
   }
 
   found
 }
 
+// It leaves `place` as it was. A copy at each level would take memory by the square of the depth.
 // allow(may-not-terminate): each call goes one level down into both values.
-fn collect(place: Place, left: read Value?, right: read Value?, edit found: List<Difference>) {
+fn collect(edit place: Place, left: read Value?, right: read Value?, edit found: List<Difference>) {
   if left is some(a) and right is some(b) and have_members(a, b) {
     var unmatched = Map.of(members_of(b), member => (member.segment, member.value))
     for member in members_of(a) {
-      collect(
-        place.then(member.segment),
-        member.value,
-        unmatched.swap_remove(member.segment),
-        edit found,
-      )
+      place.segments.push(member.segment)
+      collect(edit place, member.value, unmatched.swap_remove(member.segment), edit found)
+      _ = place.segments.pop()
     }
 
     for member in members_of(b) {
       if unmatched.has(member.segment) {
-        collect(place.then(member.segment), none, member.value, edit found)
+        add_if_different(place.then(member.segment), none, member.value, edit found)
       }
     }
-  } else if are_different(left, right) {
+  } else {
+    add_if_different(place, left, right, edit found)
+  }
+}
+
+fn add_if_different(
+  place: Place,
+  left: read Value?,
+  right: read Value?,
+  edit found: List<Difference>,
+) {
+  if are_different(left, right) {
     found.push(Difference { place, left: copy left, right: copy right })
   }
 }

@@ -33,14 +33,15 @@ pub fn Outline.add(edit self, parent: Size, segment: Segment) -> Size {
 }
 
 pub fn Outline.place(self, part: Size) -> Place {
-  var ancestry = List<Segment>(), at = part, place = Place {}
+  var segments = List<Segment>(), at = part
   while at != root {
-    ancestry.push(@branch(at).segment)
+    // A range isn't a level of the state, so it only shows at the end.
+    if at == part or not @branch(at).segment.is_range() { segments.push(@branch(at).segment) }
     at = @branch(at).parent
   }
 
-  for segment in reverse ancestry { place = place.then(segment) }
-  place
+  segments.reverse()
+  Place { segments }
 }
 
 // Returns the children of each part.
