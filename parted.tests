@@ -166,6 +166,19 @@ test "a longer run that went wrong, but doesn't in a replay, isn't said to agree
   }) fails :not_reproduced(:left, _)
 }
 
+test "an earlier search's last request doesn't hide the fields that it leaves out" {
+  whole = Request.whole_run()
+  earlier = Search.new(
+    record(whole, 100, step => counter(step, false)),
+    record(whole, 100, step => counter(step, step >= 40)),
+  )
+
+  :replay(just_the_flag) = earlier.next() else panic("no replay was asked for")
+  left = record(just_the_flag, 100, step => counter(step, false))
+  right = record(just_the_flag, 100, step => counter(step + 1, true))
+  expect Search.new(left, right) fails :unconfirmed(Steps { first: 40, last: 40 })
+}
+
 test "recordings with different budgets aren't compared" {
   left = record(Request.whole_run(), 5, _ => :nothing)
   expect Search.new(left, record(Request.whole_run(small), 5, _ => :nothing)) fails :wrong_request(
