@@ -122,6 +122,43 @@ test "whatever a flaky side does in its replays, an outcome is true of the first
   }
 }
 
+// Returns the replays that a search from this request asks for, and its outcome.
+fn search_from(first: Request, lefts: [Value], rights: [Value]) -> (List<Request>, Outcome) {
+  var search = Search.new(record(first, 0, lefts), record(first, 0, rights))
+  var requests = List<Request>()
+  loop {
+    match search.next() {
+      :replay(request) => {
+        search.add(record(request, 0, lefts), record(request, 0, rights))
+        requests.push(request)
+      }
+      :done(outcome) => return (requests, outcome)
+    }
+  }
+}
+
+test "whichever request a search starts from, its outcome is true of the whole state" (seed: u64) {
+  var rng = random.new(seed)
+  whole = Request.whole_run(random_budget(edit rng))
+  (lefts, rights) = if rng.below(2) == 0 { random_runs(edit rng) } else { unequal_runs(edit rng) }
+  for request in search_from(whole, lefts, rights).0 {
+    (first, end) = (request.compared().first, request.compared().last + 1)
+    at = first + rng.below(end - first)
+    var changed = copy rights
+    mutate(edit changed[at], edit rng)
+
+    // It may only give up on one step, and only for a difference that it has no values for.
+    (_, outcome) = search_from(request, lefts, changed) catch :unconfirmed(steps) {
+      expect steps == request.compared() and steps.count() == 1
+      nodes = model_onsets(lefts[first..end], changed[first..end]).keys()
+      expect nodes.any(node => not request.parts().any(part => is_inside(node, part)))
+      continue
+    }
+
+    check_outcome(outcome, first, lefts[first..end], changed[first..end])
+  }
+}
+
 fn random_budget(edit rng: random.Rng) -> Budget {
   Budget { checkpoints: 2 + rng.below(10), parts: 1 + rng.below(60) }
 }
