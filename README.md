@@ -150,8 +150,9 @@ that without printing or hashing anything. The proofs are about calls that retur
 
 ## What's checked at run time
 `from_bytes` checks a checksum, and that a recording keeps its checkpoint budget and has a
-fingerprint for each part. If fingerprints differed but no values do, the search fails with
-`:unconfirmed`.
+fingerprint for each part. The search fails with `:unconfirmed` if fingerprints differed but no
+values do, or if something differs outside the parts whose values were recorded. That can happen if
+you start a search from another one's last request.
 
 Fingerprints have 64 bits, and aren't cryptographic. A difference is very unlikely to slip past
 them by chance, but someone who wants to hide one can.

@@ -25,7 +25,7 @@ SearchError is Shown {
       :not_reproduced(side, steps) =>
         "the {side.name} side didn't repeat its own run in steps {steps.first} to {steps.last}"
       :unconfirmed(steps) =>
-        "fingerprints differed in steps {steps.first} to {steps.last}, but no values did"
+        "fingerprints differed in steps {steps.first} to {steps.last}, where no recorded values do"
       :already_done => "the search needs no more replays"
     }
   }
@@ -152,12 +152,21 @@ fn Search.advance(edit self, left: Recording, right: Recording) fails SearchErro
 
   spread = if @spread is some(earlier) { earlier.refined(seen) } else { seen }
   if request.wants_values() {
+    if differs_outside_focus(request, comparison) { fail :unconfirmed(request.steps) }
+
     found = differences(left.values, right.values)
     divergence = confirm(request.steps.first, found, spread) else fail :unconfirmed(request.steps)
     @progress = :done(:diverged(divergence))
   } else {
     @go_on(:replay(closer_look(request, comparison)), spread, left, right)
   }
+}
+
+// Whether something differs that the request didn't ask for, as it may if the request came from
+// another search. The focus's parts are the first in every outline, so they keep their numbers.
+fn differs_outside_focus(request: Request, comparison: Comparison) -> Bool {
+  surrounding = Set.of(request.focus.branches.map(branch => branch.parent))
+  comparison.stretches.any(stretch => stretch.differing.any(part => surrounding.has(part)))
 }
 
 // Whether these recordings cover just the two whole runs.
