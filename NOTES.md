@@ -8,6 +8,11 @@
   has to be given every step, and not only those that become checkpoints.
 - **What if only one side marks a field?** The mark is part of the state, so that's a difference.
   An ignored field counts as missing, and an unordered collection isn't the same as a list.
+- **How deeply may a state nest?** If the last replay's values are more than 255 levels deep,
+  `to_bytes` fails with `TooDeep`. That's the limit of Stet's binary format, and lifting it would
+  take an encoding of our own. Within one program, the stack is the limit: 100,000 levels work, and
+  a million panic. Printing a value, or comparing an unordered one, takes time by the square of its
+  depth, which is a second at 10,000 levels and a minute at 100,000.
 
 ## Rules that must always hold
 1. A recording never has more checkpoints than its budget.
@@ -32,5 +37,3 @@
   go on to its own next checkpoint, and repeat its run that far.
 - The spread ends at `compared_until`, the last step at which both sides had a checkpoint. The
   printed report names any steps that both runs have after that.
-- Stet's binary format holds values about 80 records deep. If the last replay's values are deeper,
-  `to_bytes` fails with `TooDeep`. A search within one program has no such limit.

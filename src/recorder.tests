@@ -139,13 +139,15 @@ test "a replay has no values for a field of what's now a list, or an item of a r
   expect replay_of(:record([("a", :int(1))]), focus).values.is_empty()
 }
 
-fn nested_replay(depth: Int) -> Recording {
+fn nested_replay(container: Container, depth: Int) -> Recording {
   var state = Value.int(1)
-  for _ in 0..depth { state = :record([("inner", state)]) }
+  for _ in 0..depth { state = container.around(state) }
   replay_of(state, Outline {})
 }
 
-test "values that are 80 records deep can be sent, and much deeper ones fail" {
-  expect Recording.from_bytes(nested_replay(80).to_bytes()) == nested_replay(80)
-  expect nested_replay(300).to_bytes() fails TooDeep {}
+test "values that are 255 levels deep can be sent, and deeper ones fail" {
+  container = each(Container.all)
+  deepest = nested_replay(container, 255)
+  expect Recording.from_bytes(deepest.to_bytes()) == deepest
+  expect nested_replay(container, 256).to_bytes() fails TooDeep {}
 }
