@@ -79,7 +79,9 @@ with the ids as names, and the search can go down to one item's field.
   fingerprints, and is coarser further from the divergence, as in `boats[16 to 31]` somewhere in
   steps 768 to 831.
 - `found.spread.unresolved` lists large parts that went on differing after the replayed steps, so
-  that the difference may have spread further inside them. A larger budget of parts shows more.
+  that the difference may have spread further inside them. The same goes for any list, record or
+  range that a wave names as a whole, though it may not be listed. A larger budget of parts shows
+  more.
 - `found.spread.agreed_again()` gives the final steps in which the runs agree, if it died out.
 - `found.spread.left_out` gives any last steps of a shorter run that the spread doesn't cover. Then
   `agreed_again()` is none, since it can't tell. To cover them, record both runs to the same step.
@@ -117,7 +119,8 @@ Here, two values are *the same* if the table of states says so. `are_same` in sr
 that without printing or hashing anything. The proofs are about calls that return.
 
 **Recording**
-- A recording never has more checkpoints than its budget, and always has one at its last step.
+- A recording never has more checkpoints than its budget, and always has one at the last step that's
+  compared.
 - Recordings of the same steps, with the same checkpoint budget, have checkpoints at the same steps.
 - Each step adds the whole state's fingerprint to the recording, however the state is divided into
   parts. That different values get different fingerprints, and that each goes to the right part, is
@@ -135,18 +138,21 @@ that without printing or hashing anything. The proofs are about calls that retur
 - A divergence always has a difference, and each difference has two values that aren't the same and
   print differently, or a value on just one side. That those are the values that the left and the
   right side had at that place is only tested.
-- Each replay covers some of the steps of the request before it, but not all, so a search needs
+- Each replay compares some of the steps of the request before it, but not all, so a search needs
   only so many. That it asks for no other parts is only tested.
 - A replay is refused unless it has the request and the steps that were asked for, and matches the
   fingerprint that its own side had for those steps. Working that fingerprint out is only tested.
 - A replay that's refused changes nothing.
 
 ## What's only tested
+- Runs that differ are never said to agree, even if a side behaves differently in its replays.
 - The step, the fields, their values and the spread match a plain model that looks at every field
   of every step, in runs of equal and of unequal length.
 - Values that aren't the same never print alike, so the comparison of values misses none.
 - No recording in a search has more parts than its budget.
 - Requests and recordings survive the trip as bytes, and damaged ones are refused.
+- Long runs, large states and large budgets stay within the limits of time and memory in
+  test/cost.stet.
 
 ## What's checked at run time
 `from_bytes` checks a checksum, and that a recording keeps its checkpoint budget and has a
