@@ -64,8 +64,10 @@ Place is Shown {
   }
 }
 
+pub const word_bytes = ascii_set_where(c => c.is_letter() or c.is_digit() or c == '_')
+
 // Quotes a name unless it's one plain word, so that a field named "a.b" can't pass for two.
 pub fn name_text(name: Str) -> Text {
-  is_word = not name.is_empty() and name.bytes.all(c => c.is_letter() or c.is_digit() or c == '_')
+  is_word = not name.is_empty() and name.bytes.all(c => word_bytes.has(c))
   if is_word { name } else { json.quote(name) }
 }

@@ -1,0 +1,118 @@
+// Patterns that match places in a state, such as units[*].hp. Any place that's printed is one.
+
+import json
+import ./place { Segment, word_bytes }
+
+// Matches some of the members of one list, record or unordered collection.
+pub type Selector = segment(Segment) | any_field | any_item
+
+pub type Pattern {
+  // This is as the user wrote it.
+  pub readonly text: Text,
+  // There's one for each level of the state. With none, it matches the whole state.
+  pub readonly selectors: List<Selector>,
+}
+
+pub type PatternError = malformed(Text) | backward_range(Text)
+
+PatternError is Shown {
+  fn text(self) -> Text {
+    match self {
+      :malformed(pattern) => "the pattern \"{pattern}\" is malformed"
+      :backward_range(pattern) => "the pattern \"{pattern}\" has a backward range"
+    }
+  }
+}
+
+pub fn Pattern.parse(text: Str) -> Pattern fails PatternError {
+  var selectors = List<Selector>(), reader = Reader { rest: text }
+  if text == "(state)" { return Pattern { text, selectors } }
+
+  while selectors.is_empty() or not reader.rest.is_empty() {
+    selector = reader.selector(selectors.is_empty()) else fail :malformed(text)
+    if is_backward(selector) { fail :backward_range(text) }
+    selectors.push(selector)
+  }
+
+  Pattern { text, selectors }
+}
+
+// Only the text is sent, so what a report shows is always what was matched.
+pub Pattern is StandIn {
+  fn stand_in(self) -> Text { copy @text }
+
+  fn from_stand_in(take text: Text) -> Pattern? {
+    Pattern.parse(text) catch _ { none }
+  }
+}
+
+fn is_backward(selector: Selector) -> Bool {
+  match selector {
+    :segment(:items(first, last)) => first > last
+    :segment(:fields(first, last)) => first > last
+    else => false
+  }
+}
+
+// Each method reads one thing from the start of `rest`, or returns none if it isn't there.
+type Reader { rest: Str }
+
+fn Reader.selector(edit self, is_first: Bool) -> Selector? {
+  if @skip("[") {
+    selector = try @items()
+    if @skip("]") { selector } else { none }
+  } else if is_first or @skip(".") {
+    @fields()
+  } else {
+    none
+  }
+}
+
+fn Reader.items(edit self) -> Selector? {
+  if @skip("*") { return :any_item }
+
+  first = try @index()
+  :segment(if @skip(" to ") { :items(first, try @index()) } else { :item(first) })
+}
+
+fn Reader.fields(edit self) -> Selector? {
+  if @skip("*") { return :any_field }
+  if not @skip("(") { return :segment(:field(try @name())) }
+
+  first = try @name()
+  if not @skip(" to ") { return none }
+
+  last = try @name()
+  if @skip(")") { :segment(:fields(first, last)) } else { none }
+}
+
+fn Reader.index(edit self) -> Size? { Size.of(try (try @word()).to_u64()) }
+
+fn Reader.name(edit self) -> Text? {
+  if not @rest.starts_with("\"") { return @word() }
+
+  var at = 1
+  while @rest.get(at) is some(byte) {
+    if byte == '"' { return json.try_decode<Text>(@next_bytes(at + 1)) }
+    at += if byte == '\\' { 2 } else { 1 }
+  }
+
+  none
+}
+
+fn Reader.word(edit self) -> Text? {
+  size = @rest.skip(0, word_bytes)
+  if size == 0 { none } else { @next_bytes(size) }
+}
+
+fn Reader.next_bytes(edit self, size: Size) -> Text {
+  text = copy @rest[..size]
+  @rest = @rest[size..]
+  text
+}
+
+// Returns whether `expected` came next.
+fn Reader.skip(edit self, expected: Str) -> Bool {
+  @rest = @rest.strip_prefix(expected) else return false
+  true
+}
