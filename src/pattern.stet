@@ -6,6 +6,18 @@ import ./place { Segment, word_bytes }
 // Matches some of the members of one list, record or unordered collection.
 pub type Selector = segment(Segment) | any_field | any_item
 
+// How a value is held by what's around it.
+pub type Slot = field(Str) | item(Size) | unordered_item
+
+pub fn Selector.matches(self, slot: Slot) -> Bool {
+  match (self, slot) {
+    (:segment(segment), :field(name)) => segment.has_name(name)
+    (:segment(segment), :item(index)) => segment.has_index(index)
+    (:any_field, :field(_)) | (:any_item, :item(_) | :unordered_item) => true
+    else => false
+  }
+}
+
 pub type Pattern {
   // This is as the user wrote it.
   pub readonly text: Text,

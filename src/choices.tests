@@ -1,0 +1,103 @@
+// Patterns for the other tests, and a plain model of what they leave to compare.
+
+import random
+import ./pattern { Selector }
+import ./place { Place, Segment }
+import ./value { Value }
+
+// The model's patterns are never parsed. The real code is given their texts.
+pub data Choice { watched: List<List<Selector>> = [], set_aside: List<List<Selector>> = [] }
+
+pub fn texts_of(patterns: [List<Selector>]) -> List<Text> {
+  patterns.map(selectors => {
+    if selectors.is_empty() { return "(state)" }
+
+    pieces = selectors.map(selector => match selector {
+      :any_field => copy ".*"
+      :any_item => copy "[*]"
+      :segment(segment) => {
+        dot = if segment is :field(_) | :fields(_, _) { "." } else { "" }
+        "{dot}{Place { segments: [segment] }}"
+      }
+    })
+
+    copy pieces.join("").trim_prefix(".")
+  })
+}
+
+// The way to a value. An unordered collection's item has no segment.
+type Way = List<Segment?>
+
+fn then(way: Way, segment: Segment?) -> Way { way + [segment] }
+
+// Lists the way to every value that isn't ignored, or inside one that is.
+fn ways_in(value: Value, way: Way) -> List<Way> {
+  inner: List<List<Way>> = match value {
+    :ignored(_) => return []
+    :list(items) => List.filled_by(items.size, i => ways_in(items[i], then(way, :item(i))))
+    :record(fields) => fields.map(((name, field)) => ways_in(field, then(way, :field(name))))
+    :unordered(items) => items.map(item => ways_in(item, then(way, none)))
+    else => []
+  }
+
+  inner.flatten() + [way]
+}
+
+// Draws patterns near the states' own places, so that most of them match something.
+pub fn random_choice(edit rng: random.Rng, states: [Value]) -> Choice {
+  (watch_count, aside_count) = (rng.below(5), rng.below(3))
+  Choice {
+    watched: List.filled_by(watch_count, _ => random_pattern(edit rng, states)),
+    set_aside: List.filled_by(aside_count, _ => random_pattern(edit rng, states)),
+  }
+}
+
+fn random_pattern(edit rng: random.Rng, states: [Value]) -> List<Selector> {
+  ways = ways_in(states[rng.below(states.size)], [])
+  way = rng.choice(ways) else return []
+  way.map(segment => match (segment, rng.below(8)) {
+    (_, 0) => Selector.segment(if rng.below(2) == 0 { :item(0) } else { :field("a") })
+    (some(only), 1 | 2) => Selector.segment(only)
+    (some(:item(index)), 3) => Selector.segment(:items(index / 2, index + rng.below(2)))
+    (some(:field(name)), 3) => Selector.segment(:fields(name.first_bytes(1), name))
+    (some(:field(_)), _) => Selector.any_field
+    else => Selector.any_item
+  })
+}
+
+fn covers(selectors: [Selector], way: Way) -> Bool {
+  for level, selector in selectors {
+    if level == way.size { return false }
+
+    is_match = match (selector, way[level]) {
+      (:any_field, some(:field(_))) | (:any_item, some(:item(_)) | none) => true
+      (:segment(:fields(first, last)), some(:field(name))) => first <= name <= last
+      (:segment(:items(first, last)), some(:item(index))) => first <= index <= last
+      (:segment(only), some(segment)) => only == segment
+      else => false
+    }
+
+    if not is_match { return false }
+  }
+
+  true
+}
+
+// Marks as ignored what's set aside, and whatever neither is nor holds something watched.
+pub fn Choice.marked(self, value: Value, way: Way = []) -> Value {
+  if @set_aside.any(selectors => covers(selectors, way)) { return :ignored(value) }
+
+  marked: Value = match value {
+    :list(items) => :list(List.filled_by(items.size, i => @marked(items[i], then(way, :item(i)))))
+    :record(fields) =>
+      :record(fields.map(((name, field)) => (copy name, @marked(field, then(way, :field(name))))))
+    :unordered(items) => :unordered(items.map(item => @marked(item, then(way, none))))
+    else => value
+  }
+
+  if ways_in(marked, way).any(each => @is_watched(each)) { marked } else { :ignored(value) }
+}
+
+fn Choice.is_watched(self, way: Way) -> Bool {
+  @watched.is_empty() or @watched.any(selectors => covers(selectors, way))
+}

@@ -1,0 +1,29 @@
+// Which of a state's values a search compares.
+
+import ./pattern { Pattern, PatternError, Selector }
+import ./sieve { Sieve, sift }
+import ./value { Value }
+
+// An empty watch list watches everything.
+pub data Selection { watched: List<Pattern> = [], set_aside: List<Pattern> = [] }
+
+pub fn Selection.parse(watch: [Text], set_aside: [Text]) -> Selection fails PatternError {
+  Selection {
+    watched: watch.map(text => Pattern.parse(text)),
+    set_aside: set_aside.map(text => Pattern.parse(text)),
+  }
+}
+
+// Returns the state with just the compared values, and the lists and records around them.
+pub fn Selection.cut_down(self, state: Value) -> Value {
+  sieve = Sieve {
+    wanted: if @watched.is_empty() { none } else { selectors_of(@watched) },
+    unwanted: selectors_of(@set_aside),
+  }
+
+  sift(state, sieve) else :ignored(:nothing)
+}
+
+fn selectors_of(patterns: [Pattern]) -> List<[Selector]> {
+  patterns.map(pattern => pattern.selectors[..])
+}

@@ -1,0 +1,43 @@
+import random
+import ./choices { random_choice, texts_of }
+import ./samples { model_same, random_value }
+
+fn sailor(id: Int, mood: Value) -> Value { :record([("id", :int(id)), ("mood", mood)]) }
+
+fn ship() -> Value {
+  :record([
+    ("crew", :unordered([sailor(1, :int(5)), sailor(2, :ignored(:int(6)))])),
+    ("guns", :list([:int(7), :int(8), :int(9)])),
+    ("hold", :unordered([])),
+  ])
+}
+
+fn cut_ship(watch: [Text], set_aside: [Text]) -> Text {
+  "{Selection.parse(watch, set_aside).cut_down(ship())}"
+}
+
+test cut_ship {
+  [], ["crew", "guns[1]"]         => `{guns: [7, ignored, 9], hold: unordered()}`
+  [], ["*[*]", "hold"]            => `{crew: unordered(), guns: []}`
+  [], ["(state)"]                 => "ignored"
+  ["guns[1 to 5]"], ["guns[2]"]   => `{guns: [ignored, 8]}`
+  ["guns"], ["guns[*]"]           => `{guns: []}`
+  ["guns[*]"], ["guns[0 to 2]"]   => "ignored"
+  ["guns[0]"], ["guns"]           => "ignored"
+  ["guns.*", "[*]"], []           => "ignored"
+  ["*[*].mood"], []               => `{crew: unordered({mood: 5})}`
+  ["crew[*]"], ["crew[*].id"]     => `{crew: unordered({mood: 5}, {})}`
+  ["crew[0]", "crew[0 to 9]"], [] => "ignored"
+  ["(h to i)"], []                => `{hold: unordered()}`
+  ["hold[*]"], []                 => "ignored"
+}
+
+test "a state is cut down to what the model leaves unmarked" (seed: u64) {
+  var rng = random.new(seed)
+  state = Value.list(List.filled_by(4, _ => random_value(edit rng, 4)))
+  for _ in 0..10 {
+    choice = random_choice(edit rng, [state])
+    selection = Selection.parse(texts_of(choice.watched), texts_of(choice.set_aside))
+    expect model_same(selection.cut_down(state), choice.marked(state))
+  }
+}

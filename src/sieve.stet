@@ -1,0 +1,74 @@
+// Cuts a state down by patterns. What's cut out is the same as if it were ignored.
+
+import ./pattern { Selector, Slot }
+import ./value { Value }
+
+// Says what to keep of one value. It has the rest of each pattern that has matched on the way to
+// that value, so an empty one covers it.
+pub data Sieve {
+  // If this is none, all of the value is wanted.
+  wanted: List<[Selector]>?,
+  // These win over the wanted ones.
+  unwanted: List<[Selector]>,
+}
+
+// Returns the sieve for one of the value's members.
+fn Sieve.inside(self, slot: Slot) -> Sieve {
+  from self
+
+  Sieve {
+    wanted: if @wanted is some(rests) and not covers(rests) { after(rests, slot) } else { none },
+    unwanted: after(@unwanted, slot),
+  }
+}
+
+fn after(rests: [[Selector]], slot: Slot) -> List<[Selector]> {
+  from rests
+
+  rests.filter_map(rest => if rest is [next, ..] and next.matches(slot) { rest[1..] } else { none })
+}
+
+fn covers(rests: [[Selector]]) -> Bool { rests.any(rest => rest.is_empty()) }
+
+fn Sieve.wants_all(self) -> Bool {
+  if @wanted is some(rests) { covers(rests) } else { true }
+}
+
+fn Sieve.keeps_nothing(self) -> Bool {
+  covers(@unwanted) or (@wanted is some(rests) and rests.is_empty())
+}
+
+// Returns what the sieve keeps of a value, if anything. The rest leaves no trace, not even a name,
+// except that a list's items keep their positions.
+pub fn sift(value: Value, sieve: Sieve) -> Value? {
+  if sieve.keeps_nothing() { return none }
+
+  match value {
+    :list(items) => {
+      var kept = List<Value>()
+      for index, item in items {
+        inner = sift(item, sieve.inside(:item(index))) else continue
+        while kept.size < index { kept.push(:ignored(:nothing)) }
+        kept.push(inner)
+      }
+
+      if sieve.wants_all() or not kept.is_empty() { :list(kept) } else { none }
+    }
+    :record(fields) => {
+      var kept = List<(Text, Value)>()
+      for (name, field) in fields {
+        inner = sift(field, sieve.inside(:field(name))) else continue
+        kept.push((copy name, inner))
+      }
+
+      if sieve.wants_all() or not kept.is_empty() { :record(kept) } else { none }
+    }
+    :unordered(items) => {
+      inside = sieve.inside(:unordered_item)
+      kept = items.filter_map(item => sift(item, inside))
+      if sieve.wants_all() or not kept.is_empty() { :unordered(kept) } else { none }
+    }
+    :ignored(_) => none
+    else => if sieve.wants_all() { value } else { none }
+  }
+}
