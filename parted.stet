@@ -6,6 +6,7 @@ import ./src/difference
 import ./src/envelope
 import ./src/outcome
 import ./src/outline
+import ./src/pattern
 import ./src/place
 import ./src/recorder
 import ./src/request
@@ -24,6 +25,7 @@ pub type Budget = request.Budget
 pub type CheckpointBudget = timeline.CheckpointBudget
 pub type PartBudget = outline.PartBudget
 pub type Request = request.Request
+pub type PatternError = pattern.PatternError
 pub type Recorder = recorder.Recorder
 pub type Recording = recorder.Recording
 pub type RecordError = recorder.RecordError
@@ -34,6 +36,7 @@ pub type Progress = search.Progress
 pub type SearchError = search.SearchError
 pub type Side = outcome.Side
 pub type Outcome = outcome.Outcome
+pub type Patterns = outcome.Patterns
 pub type Divergence = outcome.Divergence
 pub type Difference = difference.Difference
 pub type Spread = spread.Spread

@@ -59,7 +59,7 @@ test "runs of unequal length are compared up to the shorter one's last step" {
   shorter = each(Side.all)
   lengths: (Size, Size) = if shorter is :left { (short, 300) } else { (300, short) }
   expect search_runs(small, lengths, (_, step) => counter(step, false))
-    == :ended_early(shorter, Steps { first: 0, last: short - 1 })
+    == :ended_early(shorter, Steps { first: 0, last: short - 1 }, Patterns {})
 
   found =
     search_runs(small, lengths, (side, step) => counter(step, side is :left and step == short - 1))
@@ -153,7 +153,7 @@ test "the longer side has to replay past the shorter one's end, and the shorter 
   stopped = record(wanted, each(44, 45, 63), step => counter(step, false))
   expect narrowing.add(stopped, shorter) fails :cut_short(:left, Steps { first: 32, last: 63 })
   narrowing.add(record(wanted, 64, step => counter(step, false)), shorter)
-  expect narrowing.next() == :done(:ended_early(:right, Steps { first: 0, last: 44 }))
+  expect narrowing.next() == :done(:ended_early(:right, Steps { first: 0, last: 44 }, Patterns {}))
 }
 
 test "a longer run that went wrong, but doesn't in a replay, isn't said to agree" {

@@ -4,7 +4,7 @@
 import xxh
 
 // Change the number whenever the encoding or the fingerprints change.
-const header = "parted 3\n"
+const header = "parted 4\n"
 const checksum_size = 8
 
 pub type ReadError = unknown_format | damaged | invalid

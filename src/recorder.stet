@@ -80,6 +80,15 @@ pub fn Recorder.record(edit self, step: Size, state: Value) fails RecordError {
 
   expected = @next_step()
   if step != expected { fail :wrong_step(expected, step) }
+
+  // Cutting a state down copies it, which a request without patterns shouldn't pay for.
+  if not @request.selection.has_patterns() { return @add(step, state) }
+
+  @add(step, @request.selection.cut_down(state))
+}
+
+// Records the next step, whose state has been cut down by any patterns.
+fn Recorder.add(edit self, step: Size, state: Value) fails RecordError {
   if repeated_name(state) is some(name) { fail :repeated_name(name) }
 
   if not @request.compared().has(step) {

@@ -151,3 +151,9 @@ test "values that are 255 levels deep can be sent, and deeper ones fail" {
   expect Recording.from_bytes(deepest.to_bytes()) == deepest
   expect nested_replay(container, 256).to_bytes() fails TooDeep {}
 }
+
+test "a request whose bytes hold a malformed pattern is refused" {
+  sent = Request.with_patterns(set_aside: ["clock"]).to_bytes()
+  forged = envelope.wrap(envelope.unwrap(sent).replace("clock", "c..ck"))
+  expect Request.from_bytes(forged) fails :invalid
+}

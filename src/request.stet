@@ -3,7 +3,9 @@
 import bytes { Bytes }
 import ./envelope { ReadError }
 import ./outline { Outline, PartBudget }
+import ./pattern { PatternError }
 import ./place { Place }
+import ./selection { Selection }
 import ./steps { Steps }
 import ./timeline { CheckpointBudget }
 
@@ -19,6 +21,8 @@ pub type Request {
   // This many of the steps come after the shorter run's end. They take the longer side on to a
   // checkpoint of its first recording, so that its replay can be checked.
   internal readonly overrun: Size = 0,
+  // Every request in a search has the same one.
+  internal readonly selection: Selection = Selection {},
 } where overrun <= steps.last - steps.first
 
 // The last step for which a count of steps still fits in a Size.
@@ -31,6 +35,17 @@ pub fn Request.whole_run(budget: Budget = Budget {}, first_step: Size = 0) -> Re
   Request { steps: Steps { first: first_step, last: highest_step }, budget }
 }
 
+// Asks for a first recording as `whole_run` does, but leaves out what these patterns cover.
+pub fn Request.with_patterns(
+  set_aside: [Text] = [],
+  budget: Budget = Budget {},
+  first_step: Size = 0,
+) -> Request fails PatternError {
+  require first_step <= highest_step
+
+  Request { ..Request.whole_run(budget, first_step), selection: Selection.parse([], set_aside) }
+}
+
 // Returns the steps in which the two sides will be compared. That's all of them, unless one side's
 // run ends before they do. That side needn't go any further.
 pub fn Request.compared(self) -> Steps {
@@ -41,7 +56,7 @@ pub fn Request.compared(self) -> Steps {
 pub fn Request.wants_values(self) -> Bool { @compared().count() == 1 }
 
 internal fn Request.narrowed(self, steps: Steps, take focus: Outline) -> Request {
-  Request { steps, budget: @budget, focus, overrun: 0 }
+  Request { steps, budget: @budget, focus, overrun: 0, selection: @selection }
 }
 
 // Asks to compare the whole state in `compared`, and to carry on from there until `last`.
@@ -52,6 +67,7 @@ internal fn Request.running_on(self, compared: Steps, last: Size) -> Request {
     steps: Steps { first: compared.first, last },
     budget: @budget,
     overrun: last - compared.last,
+    selection: @selection,
   }
 }
 

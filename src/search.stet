@@ -2,7 +2,7 @@
 
 import ./comparison { Comparison, Stretch, compare, follow_on }
 import ./difference { differences }
-import ./outcome { Outcome, Side, confirm }
+import ./outcome { Outcome, Patterns, Side, confirm }
 import ./recorder { Recording }
 import ./request { Request }
 import ./spread { Spread, spread_in }
@@ -39,6 +39,7 @@ pub type Search {
   // The steps that both runs have.
   shared: Steps,
   shorter: Side?,
+  patterns: Patterns,
   // This is none until some fingerprints have differed.
   spread: Spread? = none,
 }
@@ -52,7 +53,7 @@ pub type Search {
 // Starts from each side's recording of its whole run.
 pub fn Search.new(left: Recording, right: Recording) -> Search fails SearchError {
   claim if left.has_prints_of(right) {
-    succeeds and result.next() is :done(:agreed(steps)) and steps == left.steps()
+    succeeds and result.next() is :done(:agreed(steps, _)) and steps == left.steps()
   }
 
   claim if succeeds { result.expects_repeat_of(left, right) }
@@ -66,8 +67,10 @@ pub fn Search.new(left: Recording, right: Recording) -> Search fails SearchError
 
   (left_last, right_last) = (left.steps().last, right.steps().last)
   shared = if left_last < right_last { left.steps() } else { right.steps() }
+  patterns = patterns_of(left)
   var search = Search {
-    progress: :done(:agreed(shared)),
+    progress: :done(:agreed(shared, patterns)),
+    patterns,
     shared,
     shorter: if left_last < right_last {
       :left
@@ -80,6 +83,14 @@ pub fn Search.new(left: Recording, right: Recording) -> Search fails SearchError
 
   search.advance(left, right)
   search
+}
+
+fn patterns_of(recording: Recording) -> Patterns {
+  selection = recording.request.selection
+  Patterns {
+    watched: selection.watched.map(pattern => copy pattern.text),
+    set_aside: selection.set_aside.map(pattern => copy pattern.text),
+  }
 }
 
 // Returns the replay that both sides have to make next, or else what was found.
@@ -155,7 +166,8 @@ fn Search.advance(edit self, left: Recording, right: Recording) fails SearchErro
     if differs_outside_focus(request, comparison) { fail :unconfirmed(request.steps) }
 
     found = differences(left.values, right.values)
-    divergence = confirm(request.steps.first, found, spread) else fail :unconfirmed(request.steps)
+    divergence =
+      confirm(request.steps.first, found, spread, @patterns) else fail :unconfirmed(request.steps)
     @progress = :done(:diverged(divergence))
   } else {
     @go_on(:replay(closer_look(request, comparison)), spread, left, right)
@@ -209,9 +221,9 @@ fn Search.after_agreement(self, longer: Recording, comparison: Comparison) -> Pr
     compared = Steps { first: next, last: @shared.last }
     :replay(longer.request.running_on(compared, longer.checkpoint_from(compared.last)))
   } else if @shorter is some(side) {
-    :done(:ended_early(side, @shared))
+    :done(:ended_early(side, @shared, @patterns))
   } else {
-    :done(:agreed(@shared))
+    :done(:agreed(@shared, @patterns))
   }
 }
 

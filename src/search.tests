@@ -176,9 +176,10 @@ fn check_outcome(outcome: Outcome, start: Size, lefts: [Value], rights: [Value])
 
   shared = Steps { first: start, last: start + length - 1 }
   if lefts.size == rights.size {
-    expect outcome == :agreed(shared)
+    expect outcome == :agreed(shared, Patterns {})
   } else {
-    expect outcome == :ended_early(if lefts.size == length { :left } else { :right }, shared)
+    expect outcome
+      == :ended_early(if lefts.size == length { :left } else { :right }, shared, Patterns {})
   }
 }
 

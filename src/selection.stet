@@ -14,6 +14,8 @@ pub fn Selection.parse(watch: [Text], set_aside: [Text]) -> Selection fails Patt
   }
 }
 
+pub fn Selection.has_patterns(self) -> Bool { not @watched.is_empty() or not @set_aside.is_empty() }
+
 // Returns the state with just the compared values, and the lists and records around them.
 pub fn Selection.cut_down(self, state: Value) -> Value {
   sieve = Sieve {

@@ -1,0 +1,139 @@
+// Whole searches whose requests have patterns, as a user makes them.
+
+import parted { Budget, Outcome, Patterns, Recorder, Recording, Request, Search, Side, Value }
+
+// Also expects that the bytes give no secret away, and read back the same.
+fn record(request: Request, states: [Value]) -> Recording {
+  var recorder = Recorder.new(Request.from_bytes(request.to_bytes()))
+  for step, state in states { recorder.record(step, state) }
+
+  sent = recorder.recording().to_bytes()
+  received = Recording.from_bytes(sent)
+  expect not sent.contains("secret")
+  expect received == recorder.recording() and received.request == request
+  received
+}
+
+fn run(side: Side, state_at: fn(Side, Int) -> Value) -> List<Value> {
+  List.filled_by(100, step => state_at(side, step))
+}
+
+fn search_runs(first: Request, lefts: [Value], rights: [Value]) -> Outcome {
+  parted.locate(record(first, lefts), record(first, rights), (side, request) => {
+    record(request, if side is :left { lefts } else { rights })
+  })
+}
+
+fn search(first: Request, state_at: fn(Side, Int) -> Value) -> Outcome {
+  search_runs(first, run(:left, state_at), run(:right, state_at))
+}
+
+// Returns the step at which the runs parted, and the differences.
+fn parting(outcome: Outcome) -> (Int, List<Text>) {
+  :diverged(found) = outcome else panic("no divergence was found")
+  (found.step, found.differences.map(difference => "{difference}"))
+}
+
+// This is 0, until it becomes 1 on the right alone.
+fn drift(side: Side, step: Int, start: Int) -> Int { Int(side is :right and step >= start) }
+
+fn game_with(side: Side, step: Int, clock: Int, damage: Int) -> Value {
+  units = List.filled_by(3, at => Value.record([
+    ("hp", :int(9 - Int(at == 2) * damage * drift(side, step, 40))),
+    ("glow", :int(Int(at == 1) * drift(side, step, 20))),
+  ]))
+
+  :record([
+    ("clock", :int(clock)),
+    ("units", :list(units)),
+    ("score", :int(5 * drift(side, step, 70))),
+    ("host", :ignored(:record([("key", :text("secret {side.name}"))]))),
+  ])
+}
+
+fn game(side: Side, step: Int) -> Value { game_with(side, step, step + 1000 * Int(side), 1) }
+
+test "what's set aside causes no difference" {
+  request = Request.with_patterns(set_aside: ["clock", "units[*].glow"])
+  expect "{search(request, game)}" == """
+    The runs parted at step 40:
+      units[2].hp: 9 on the left, 8 on the right
+    How it spread:
+      step 40: units[2].hp
+      step 70: score
+    Set aside: clock, units[*].glow
+    """
+}
+
+// Each replay has a clock of its own, and the right side takes this much damage in it.
+fn search_restless_game(first: Request, damage: Int) -> Outcome {
+  var clock = 5000
+  (left, right) = (record(first, run(:left, game)), record(first, run(:right, game)))
+  parted.locate(left, right, (side, request) => {
+    clock += 1
+    record(request, List.filled_by(100, step => game_with(side, step, clock, damage)))
+  })
+}
+
+test "a replay has to repeat what's compared, and nothing else" {
+  request = Request.with_patterns(set_aside: ["clock", "units[*].glow"])
+  expect search_restless_game(request, 1) == search(request, game)
+  expect search_restless_game(request, 2) fails :not_reproduced(:right, _)
+}
+
+test "runs that agree say what was set aside, whatever their lengths" {
+  request = Request.with_patterns(
+    set_aside: ["units", `"clock"`, "score", "units"],
+    budget: Budget { checkpoints: 4 },
+  )
+  line = `Set aside: units, "clock", score, units`
+  expect "{search(request, game)}" == "The runs agree in steps 0 to 99.\n{line}"
+  expect "{search_runs(request, run(:left, game), run(:right, game)[..45])}"
+    == "The runs agree in steps 0 to 44, and then the right one ends.\n{line}"
+  expect search(Request.with_patterns(set_aside: ["(state)"]), game) is :agreed(_, patterns)
+    and patterns == Patterns { set_aside: ["(state)"] }
+}
+
+// The right alone gains a unit at step 10, which gains `hp` at step 30.
+fn late_unit(side: Side, step: Int) -> Value {
+  var fields: List<(Text, Value)> = [("note", :text("secret"))]
+  if step >= 30 { fields.push(("hp", :int(7))) }
+  :record([("units", :list(List.filled(drift(side, step, 10), Value.record(fields))))])
+}
+
+test "a record that one side lacks is shown without what's set aside" {
+  outcome = search(Request.with_patterns(set_aside: ["units[*].note"]), late_unit)
+  expect parting(outcome) == (10, [`units[0]: missing on the left, {} on the right`])
+  expect outcome.patterns() == Patterns { set_aside: ["units[*].note"] }
+}
+
+fn odd_names(side: Side, step: Int) -> Value {
+  :record([
+    ("a.b", :int(drift(side, step, 1))),
+    ("*", :int(drift(side, step, 2))),
+    ("a", :record([("b", :int(drift(side, step, 3)))])),
+  ])
+}
+
+test "a quoted name is just one field" {
+  request = Request.with_patterns(set_aside: [`"a.b"`, `"*"`])
+  expect parting(search(request, odd_names)) == (3, ["a.b: 0 on the left, 1 on the right"])
+}
+
+test "a repeated name is only refused if it's compared" {
+  twins = Value.record([("a", :int(1)), ("a", :int(2)), ("b", :int(3))])
+  expect search(Request.with_patterns(set_aside: ["a"]), (_, _) => twins) is :agreed(_, _)
+  expect search(Request.with_patterns(set_aside: ["b"]), (_, _) => twins) fails :repeated_name("a")
+}
+
+test "a request isn't made with a bad pattern" {
+  expect Request.with_patterns(set_aside: ["clock", "units["]) fails :malformed("units[")
+}
+
+test "recordings that were made with different lists are refused" {
+  request = Request.with_patterns(set_aside: ["clock"])
+  other = each(Request.whole_run(), Request.with_patterns(set_aside: ["score"]))
+  left = record(request, run(:left, game))
+  right = record(other, run(:right, game))
+  expect Search.new(left, right) fails :wrong_request(:right)
+}
