@@ -41,8 +41,9 @@
   all ASCII letters, digits and `_`. `(state)` stands alone. An index that no list could have is
   malformed.
 - A repeated name is only refused among what's compared.
-- With a watch list, a side is shown as missing wherever it has nothing to compare. So if one has an
-  unordered collection, and the other a list around watched values, each is missing the other's.
+- With a watch list, a side is shown as missing wherever it has nothing to compare. If one has an
+  unordered collection where the other has a list around watched values, both are shown there, cut
+  down, and each of the list's watched values is also shown at its own place.
 - Setting everything aside, with no watch list, isn't a failure. The runs agree.
 - A search that starts from a replay's request knows only those steps, so what never matched, and
   whether there was anything to compare, go by them.

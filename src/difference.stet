@@ -2,6 +2,7 @@
 
 import ./members { members_of }
 import ./place { Place, Segment }
+import ./selection { Selection }
 import ./value { Value, are_same }
 
 // A side's value is none if it has no such field, or ignores it.
@@ -26,16 +27,24 @@ fn are_different(left: read Value?, right: read Value?) -> Bool {
   }
 }
 
-// Returns the innermost places at which two sets of values differ.
-pub fn differences(left: Map<Place, Value>, right: Map<Place, Value>) -> List<Difference> {
+// Returns the innermost places at which two sets of values differ. They have to have been cut down
+// by `selection`.
+pub fn differences(
+  left: Map<Place, Value>,
+  right: Map<Place, Value>,
+  selection: Selection = Selection {},
+) -> List<Difference> {
   var found = List<Difference>()
   for place, value in left {
     var at = copy place
-    collect(edit at, value, right.get(place), edit found)
+    collect(selection, edit at, value, right.get(place), edit found)
   }
 
   for place, value in right {
-    if not left.has(place) { add_if_different(place, none, value, edit found) }
+    if left.has(place) { continue }
+
+    var at = copy place
+    collect(selection, edit at, none, value, edit found)
   }
 
   found
@@ -43,22 +52,38 @@ pub fn differences(left: Map<Place, Value>, right: Map<Place, Value>) -> List<Di
 
 // It leaves `place` as it was. A copy at each level would take memory by the square of the depth.
 // allow(may-not-terminate): each call goes one level down into both values.
-fn collect(edit place: Place, left: read Value?, right: read Value?, edit found: List<Difference>) {
-  if left is some(a) and right is some(b) and have_members(a, b) {
-    var unmatched = Map.of(members_of(b), member => (member.segment, member.value))
-    for member in members_of(a) {
-      place.segments.push(member.segment)
-      collect(edit place, member.value, unmatched.swap_remove(member.segment), edit found)
-      _ = place.segments.pop()
+fn collect(
+  selection: Selection,
+  edit place: Place,
+  left: read Value?,
+  right: read Value?,
+  edit found: List<Difference>,
+) {
+  if not selection.watches(place) {
+    // A list or record here only leads to watched values, which are shown at their own places.
+    // An unordered collection's items have none, so it's shown whole.
+    if left is some(:unordered(_)) or right is some(:unordered(_)) {
+      add_if_different(place, left, right, edit found)
     }
+  } else if not (left is some(a) and right is some(b) and have_members(a, b)) {
+    return add_if_different(place, left, right, edit found)
+  }
 
-    for member in members_of(b) {
-      if unmatched.has(member.segment) {
-        add_if_different(place.then(member.segment), none, member.value, edit found)
-      }
-    }
-  } else {
-    add_if_different(place, left, right, edit found)
+  lefts = if left is some(value) { members_of(value) } else { [] }
+  rights = if right is some(value) { members_of(value) } else { [] }
+  var unmatched = Map.of(rights, member => (member.segment, member.value))
+  for member in lefts {
+    place.segments.push(member.segment)
+    collect(selection, edit place, member.value, unmatched.swap_remove(member.segment), edit found)
+    _ = place.segments.pop()
+  }
+
+  for member in rights {
+    if not unmatched.has(member.segment) { continue }
+
+    place.segments.push(member.segment)
+    collect(selection, edit place, none, member.value, edit found)
+    _ = place.segments.pop()
   }
 }
 

@@ -1,7 +1,7 @@
 // Patterns that match places in a state, such as units[*].hp. Any place that's printed is one.
 
 import json
-import ./place { Segment, word_bytes }
+import ./place { Place, Segment, word_bytes }
 
 // Matches some of the members of one list, record or unordered collection.
 pub type Selector = segment(Segment) | any_field | any_item
@@ -23,6 +23,23 @@ pub type Pattern {
   pub readonly text: Text,
   // There's one for each level of the state. With none, it matches the whole state.
   pub readonly selectors: List<Selector>,
+}
+
+// Whether it matches this place, or one around it.
+pub fn Pattern.covers(self, place: Place) -> Bool {
+  if @selectors.size > place.segments.size { return false }
+
+  for level, selector in @selectors {
+    slot: Slot = match place.segments[level] {
+      :field(name) => :field(name)
+      :item(index) => :item(index)
+      :fields(_, _) | :items(_, _) => panic("a value's place has no range")
+    }
+
+    if not selector.matches(slot) { return false }
+  }
+
+  true
 }
 
 pub type PatternError = malformed(Text) | backward_range(Text)

@@ -26,8 +26,13 @@ RecordError is Shown {
 // The steps that came after the compared ones, and the sum of their fingerprints.
 data Overrun { length: Size = 0, print: u64 = 0 }
 
-fn Overrun.added(self, step: Size, state: Value) -> Overrun {
-  Overrun { length: @length + 1, print: @print +% fingerprint(state, step_seed(step)) }
+fn Overrun.added(self, step: Size, state: Value, surroundings: Value?) -> Overrun {
+  Overrun { length: @length + 1, print: @print +% compared_print(step, state, surroundings) }
+}
+
+fn compared_print(step: Size, state: Value, surroundings: Value?) -> u64 {
+  whole = fingerprint(state, step_seed(step))
+  if surroundings is some(around) { whole -% fingerprint(around, step_seed(step)) } else { whole }
 }
 
 pub type Recorder {
@@ -91,8 +96,10 @@ pub fn Recorder.record(edit self, step: Size, state: Value) fails RecordError {
 fn Recorder.add(edit self, step: Size, state: Value) fails RecordError {
   if repeated_name(state) is some(name) { fail :repeated_name(name) }
 
+  // A list or record has a fingerprint of its own, which mustn't count unless it's watched.
+  surroundings = @request.selection.surroundings(state)
   if not @request.compared().has(step) {
-    @overrun = @overrun.added(step, state)
+    @overrun = @overrun.added(step, state, surroundings)
     return
   }
 
@@ -104,6 +111,7 @@ fn Recorder.add(edit self, step: Size, state: Value) fails RecordError {
   }
 
   @tally.add(step, state)
+  if surroundings is some(around) { @tally.subtract(step, around) }
   @timeline.add(@tally.prints)
 }
 
@@ -115,8 +123,8 @@ spec fn Recorder.follows(self, earlier: Recorder, step: Size, state: Value) -> B
     return @request == earlier.request
       and @tally == earlier.tally
       and @timeline == earlier.timeline
-      and earlier.overrun.added(step, state) returns _
-      and @overrun == earlier.overrun.added(step, state)
+      and earlier.overrun.added(step, state, none) returns _
+      and @overrun == earlier.overrun.added(step, state, none)
   }
 
   @request == earlier.request
@@ -268,6 +276,9 @@ pub fn Recording.from_bytes(input: [u8]) -> Recording fails ReadError {
   part_count = recording.outline.part_count()
   if recording.timeline.checkpoints.any(each => each.prints.size != part_count) { fail :invalid }
   if recording.values.any((_, value) => repeated_name(value) is not none) { fail :invalid }
+  if recording.values.any((place, _) => place.segments.any(each => each.is_range())) {
+    fail :invalid
+  }
 
   recording
 }

@@ -157,3 +157,9 @@ test "a request whose bytes hold a malformed pattern is refused" {
   forged = envelope.wrap(envelope.unwrap(sent).replace("clock", "c..ck"))
   expect Request.from_bytes(forged) fails :invalid
 }
+
+test "a recording with a value at a range is refused" {
+  values = Map.of_pairs([(Place {}.then(:items(0, 1)), Value.nothing)])
+  sent = Recording { ..replay_of(:nothing, Outline {}), values }.to_bytes()
+  expect Recording.from_bytes(sent) fails :invalid
+}

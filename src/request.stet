@@ -35,15 +35,17 @@ pub fn Request.whole_run(budget: Budget = Budget {}, first_step: Size = 0) -> Re
   Request { steps: Steps { first: first_step, last: highest_step }, budget }
 }
 
-// Asks for a first recording as `whole_run` does, but leaves out what these patterns cover.
+// Asks for a first recording as `whole_run` does, but of just the values that a pattern in `watch`
+// covers, and none in `set_aside` does. An empty watch list watches everything.
 pub fn Request.with_patterns(
+  watch: [Text] = [],
   set_aside: [Text] = [],
   budget: Budget = Budget {},
   first_step: Size = 0,
 ) -> Request fails PatternError {
   require first_step <= highest_step
 
-  Request { ..Request.whole_run(budget, first_step), selection: Selection.parse([], set_aside) }
+  Request { ..Request.whole_run(budget, first_step), selection: Selection.parse(watch, set_aside) }
 }
 
 // Returns the steps in which the two sides will be compared. That's all of them, unless one side's

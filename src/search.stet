@@ -165,7 +165,7 @@ fn Search.advance(edit self, left: Recording, right: Recording) fails SearchErro
   if request.wants_values() {
     if differs_outside_focus(request, comparison) { fail :unconfirmed(request.steps) }
 
-    found = differences(left.values, right.values)
+    found = differences(left.values, right.values, request.selection)
     divergence =
       confirm(request.steps.first, found, spread, @patterns) else fail :unconfirmed(request.steps)
     @progress = :done(:diverged(divergence))

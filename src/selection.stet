@@ -1,6 +1,7 @@
 // Which of a state's values a search compares.
 
 import ./pattern { Pattern, PatternError, Selector }
+import ./place { Place }
 import ./sieve { Sieve, sift }
 import ./value { Value }
 
@@ -24,6 +25,18 @@ pub fn Selection.cut_down(self, state: Value) -> Value {
   }
 
   sift(state, sieve) else :ignored(:nothing)
+}
+
+// Returns just the lists and records that are around the watched values, in a state that's been cut
+// down. They aren't compared themselves, though an unordered collection is.
+pub fn Selection.surroundings(self, cut: Value) -> Value? {
+  if @watched.is_empty() { return none }
+
+  sift(cut, Sieve { wanted: none, unwanted: selectors_of(@watched), keeps_unordered: false })
+}
+
+pub fn Selection.watches(self, place: Place) -> Bool {
+  @watched.is_empty() or @watched.any(pattern => pattern.covers(place))
 }
 
 fn selectors_of(patterns: [Pattern]) -> List<[Selector]> {

@@ -10,6 +10,7 @@ pub data Sieve {
   wanted: List<[Selector]>?,
   // These win over the wanted ones.
   unwanted: List<[Selector]>,
+  keeps_unordered: Bool = true,
 }
 
 // Returns the sieve for one of the value's members.
@@ -19,6 +20,7 @@ fn Sieve.inside(self, slot: Slot) -> Sieve {
   Sieve {
     wanted: if @wanted is some(rests) and not covers(rests) { after(rests, slot) } else { none },
     unwanted: after(@unwanted, slot),
+    keeps_unordered: @keeps_unordered,
   }
 }
 
@@ -64,6 +66,8 @@ pub fn sift(value: Value, sieve: Sieve) -> Value? {
       if sieve.wants_all() or not kept.is_empty() { :record(kept) } else { none }
     }
     :unordered(items) => {
+      if not sieve.keeps_unordered { return none }
+
       inside = sieve.inside(:unordered_item)
       kept = items.filter_map(item => sift(item, inside))
       if sieve.wants_all() or not kept.is_empty() { :unordered(kept) } else { none }

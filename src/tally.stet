@@ -37,6 +37,13 @@ pub fn Tally.add(edit self, step: Size, state: Value) {
   Router { outline: @outline, children: @children }.add(state, step_seed(step), root, edit @prints)
 }
 
+// Takes some of a step's state back out of the prints.
+pub fn Tally.subtract(edit self, step: Size, state: Value) {
+  var shares = List.filled(@prints.size, u64(0))
+  Router { outline: @outline, children: @children }.add(state, step_seed(step), root, edit shares)
+  for part, share in shares { @prints[part] -%= share }
+}
+
 spec fn wrapping_sum(print: u64, amount: Int) -> u64 {
   opaque
   u64.wrap(print + amount)

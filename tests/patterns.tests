@@ -107,6 +107,59 @@ test "a record that one side lacks is shown without what's set aside" {
   expect outcome.patterns() == Patterns { set_aside: ["units[*].note"] }
 }
 
+test "a watched value that one side lacks is shown at its own place" {
+  outcome = search(Request.with_patterns(watch: ["units[*].hp"]), late_unit)
+  expect parting(outcome) == (30, ["units[0].hp: missing on the left, 7 on the right"])
+  expect outcome.patterns() == Patterns { watched: ["units[*].hp"] }
+}
+
+// Both sides' `units` begin as a list of one record, which the right replaces at step 5.
+fn search_replaced(watch: [Text], replacement: Value) -> Outcome {
+  units = Value.list([:record([("hp", :int(9))])])
+  search(Request.with_patterns(watch), (side, step) => {
+    :record([("units", if drift(side, step, 5) == 1 { replacement } else { units })])
+  })
+}
+
+test "the lists and records around a watched value aren't in the differences or the spread" {
+  replacement = each(Value.int(1), :list([]), :list([:record([])]), :record([]), :unordered([]))
+  expect "{search_replaced(["units[*].hp"], replacement)}" == """
+    The runs parted at step 5:
+      units[0].hp: 9 on the left, missing on the right
+    How it spread:
+      step 5: units[0].hp
+    Watched: units[*].hp
+    """
+}
+
+test "each side's watched values keep their places when what's around them differs in kind" {
+  unit = Value.record([("hp", :int(9))])
+  lost = "units[0].hp: 9 on the left, missing on the right"
+  expect parting(search_replaced(["units[*].hp", "units.hp"], unit))
+    == (5, [lost, "units.hp: missing on the left, 9 on the right"])
+  expect parting(search_replaced(["units[*].hp"], :unordered([unit])))
+    == (5, [`units: [{hp: 9}] on the left, unordered({hp: 9}) on the right`, lost])
+}
+
+fn crew(side: Side, step: Int) -> Value {
+  var sailors = [1, 2].map(id => {
+    Value.record([("id", :int(id)), ("mood", :int(Int(id == 2) * drift(side, step, 5)))])
+  })
+
+  if side is :right { sailors.reverse() }
+  :record([("crew", :unordered(sailors))])
+}
+
+test "only a star reaches into an unordered collection, which is still compared whole" {
+  expect search(Request.with_patterns(set_aside: ["crew[*].mood"]), crew) is :agreed(_, _)
+
+  by_index = search(Request.with_patterns(set_aside: ["crew[0].mood"]), crew)
+  expect parting(by_index).0 == 5
+
+  expect parting(search(Request.with_patterns(watch: ["crew[*].mood"]), crew))
+    == (5, [`crew: only the left has [{mood: 0}], and only the right has [{mood: 1}]`])
+}
+
 fn odd_names(side: Side, step: Int) -> Value {
   :record([
     ("a.b", :int(drift(side, step, 1))),
@@ -116,7 +169,8 @@ fn odd_names(side: Side, step: Int) -> Value {
 }
 
 test "a quoted name is just one field" {
-  request = Request.with_patterns(set_aside: [`"a.b"`, `"*"`])
+  request =
+    each(Request.with_patterns(set_aside: [`"a.b"`, `"*"`]), Request.with_patterns(watch: ["*.b"]))
   expect parting(search(request, odd_names)) == (3, ["a.b: 0 on the left, 1 on the right"])
 }
 
@@ -128,11 +182,16 @@ test "a repeated name is only refused if it's compared" {
 
 test "a request isn't made with a bad pattern" {
   expect Request.with_patterns(set_aside: ["clock", "units["]) fails :malformed("units[")
+  expect Request.with_patterns(watch: ["ids.(f to a)"]) fails :backward_range("ids.(f to a)")
 }
 
 test "recordings that were made with different lists are refused" {
   request = Request.with_patterns(set_aside: ["clock"])
-  other = each(Request.whole_run(), Request.with_patterns(set_aside: ["score"]))
+  other = each(
+    Request.whole_run(),
+    Request.with_patterns(set_aside: ["score"]),
+    Request.with_patterns(watch: ["clock"]),
+  )
   left = record(request, run(:left, game))
   right = record(other, run(:right, game))
   expect Search.new(left, right) fails :wrong_request(:right)
