@@ -7,7 +7,12 @@ import ./steps { Steps }
 pub type Side = left | right
 
 // The patterns that limited a comparison, as they were given.
-pub data Patterns { watched: List<Text> = [], set_aside: List<Text> = [] }
+pub data Patterns {
+  watched: List<Text> = [],
+  set_aside: List<Text> = [],
+  // Each of those that, taken alone, matched nothing at any step of either run.
+  never_matched: List<Text> = [],
+}
 
 pub type Outcome =
   // The fingerprints matched at every step.
@@ -63,7 +68,9 @@ Divergence is Shown {
 }
 
 fn Patterns.closing_lines(self) -> Text {
-  line_for("Watched", @watched) + line_for("Set aside", @set_aside)
+  line_for("Watched", @watched)
+    + line_for("Set aside", @set_aside)
+    + line_for("Never matched", @never_matched)
 }
 
 fn line_for(title: Str, patterns: [Text]) -> Text {

@@ -2,6 +2,7 @@
 
 import json
 import ./place { Place, Segment, word_bytes }
+import ./value { Value }
 
 // Matches some of the members of one list, record or unordered collection.
 pub type Selector = segment(Segment) | any_field | any_item
@@ -40,6 +41,28 @@ pub fn Pattern.covers(self, place: Place) -> Bool {
   }
 
   true
+}
+
+// Whether it matches any of a state's values. Those that are ignored don't count.
+pub fn Pattern.matches_in(self, state: Value) -> Bool { reach_a_value(@selectors, state) }
+
+fn reach_a_value(selectors: [Selector], value: Value) -> Bool {
+  [next, ..] = selectors else return value is not :ignored(_)
+  rest = selectors[1..]
+  match value {
+    :list(items) => {
+      for index, item in items {
+        if next.matches(:item(index)) and reach_a_value(rest, item) { return true }
+      }
+
+      false
+    }
+    :record(fields) =>
+      fields.any(((name, field)) => next.matches(:field(name)) and reach_a_value(rest, field))
+    :unordered(items) =>
+      next.matches(:unordered_item) and items.any(item => reach_a_value(rest, item))
+    else => false
+  }
 }
 
 pub type PatternError = malformed(Text) | backward_range(Text)

@@ -6,6 +6,7 @@ import ./fingerprint { fingerprint, modulus, same_values_have_one_fingerprint, s
 import ./outline { Outline }
 import ./place { Place }
 import ./request { Request }
+import ./selection { Coverage }
 import ./steps { Steps }
 import ./tally { Tally, same_states_add_the_same }
 import ./timeline { Timeline, checkpoints_split_the_run, equal_lengths_keep_the_same_checkpoints }
@@ -41,6 +42,7 @@ pub type Recorder {
   timeline: Timeline,
   values: Map<Place, Value> = Map(),
   overrun: Overrun = Overrun {},
+  coverage: Coverage,
 }
   claim @timeline.budget == @request.budget.checkpoints
   claim @timeline.length <= @request.compared().count()
@@ -56,6 +58,7 @@ pub fn Recorder.new(take request: Request) -> Recorder {
   Recorder {
     tally: Tally.new(request.focus),
     timeline: Timeline.new(request.budget.checkpoints),
+    coverage: Coverage.new(request.selection),
     request,
   }
 }
@@ -89,7 +92,9 @@ pub fn Recorder.record(edit self, step: Size, state: Value) fails RecordError {
   // Cutting a state down copies it, which a request without patterns shouldn't pay for.
   if not @request.selection.has_patterns() { return @add(step, state) }
 
-  @add(step, @request.selection.cut_down(state))
+  cut = @request.selection.cut_down(state)
+  @add(step, cut)
+  @coverage.add(state, cut)
 }
 
 // Records the next step, whose state has been cut down by any patterns.
@@ -173,6 +178,7 @@ pub fn Recorder.recording(self) -> Recording fails RecordError {
       and result.outline == @tally.outline
       and result.timeline == @timeline
       and result.overrun == @overrun
+      and result.coverage == @coverage
   }
 
   claim if succeeds {
@@ -187,6 +193,7 @@ pub fn Recorder.recording(self) -> Recording fails RecordError {
     timeline: @timeline,
     values: @values,
     overrun: @overrun,
+    coverage: @coverage,
   }
 }
 
@@ -196,6 +203,7 @@ pub type Recording {
   internal readonly timeline: Timeline,
   internal readonly values: Map<Place, Value>,
   overrun: Overrun = Overrun {},
+  internal readonly coverage: Coverage = Coverage {},
 }
   claim @timeline.budget == @request.budget.checkpoints
   claim 1 <= @timeline.length <= @request.compared().count()

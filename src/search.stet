@@ -3,6 +3,7 @@
 import ./comparison { Comparison, Stretch, compare, follow_on }
 import ./difference { differences }
 import ./outcome { Outcome, Patterns, Side, confirm }
+import ./pattern { Pattern }
 import ./recorder { Recording }
 import ./request { Request }
 import ./spread { Spread, spread_in }
@@ -16,6 +17,7 @@ pub type SearchError =
   | not_reproduced(Side, Steps)
   | unconfirmed(Steps)
   | already_done
+  | nothing_compared
 
 SearchError is Shown {
   fn text(self) -> LogLine {
@@ -27,6 +29,7 @@ SearchError is Shown {
       :unconfirmed(steps) =>
         "fingerprints differed in steps {steps.first} to {steps.last}, where no recorded values do"
       :already_done => "the search needs no more replays"
+      :nothing_compared => "nothing was compared, as the watch list leaves no value in either run"
     }
   }
 }
@@ -39,6 +42,7 @@ pub type Search {
   // The steps that both runs have.
   shared: Steps,
   shorter: Side?,
+  // These come from the first recordings, since a replay sees only some of the steps.
   patterns: Patterns,
   // This is none until some fingerprints have differed.
   spread: Spread? = none,
@@ -64,10 +68,13 @@ pub fn Search.new(left: Recording, right: Recording) -> Search fails SearchError
   }
 
   if right.request != left.request { fail :wrong_request(:right) }
+  if left.coverage.is_watching_nothing and right.coverage.is_watching_nothing {
+    fail :nothing_compared
+  }
 
   (left_last, right_last) = (left.steps().last, right.steps().last)
   shared = if left_last < right_last { left.steps() } else { right.steps() }
-  patterns = patterns_of(left)
+  patterns = patterns_of(left, right)
   var search = Search {
     progress: :done(:agreed(shared, patterns)),
     patterns,
@@ -85,13 +92,17 @@ pub fn Search.new(left: Recording, right: Recording) -> Search fails SearchError
   search
 }
 
-fn patterns_of(recording: Recording) -> Patterns {
-  selection = recording.request.selection
+fn patterns_of(left: Recording, right: Recording) -> Patterns {
+  selection = left.request.selection
+  unmatched_on_right = Set.of(texts_of(right.coverage.unmatched))
   Patterns {
-    watched: selection.watched.map(pattern => copy pattern.text),
-    set_aside: selection.set_aside.map(pattern => copy pattern.text),
+    watched: texts_of(selection.watched),
+    set_aside: texts_of(selection.set_aside),
+    never_matched: texts_of(left.coverage.unmatched).filter(text => unmatched_on_right.has(text)),
   }
 }
+
+fn texts_of(patterns: [Pattern]) -> List<Text> { patterns.map(pattern => copy pattern.text) }
 
 // Returns the replay that both sides have to make next, or else what was found.
 pub fn Search.next(self) -> Progress { copy @progress }

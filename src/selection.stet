@@ -42,3 +42,24 @@ pub fn Selection.watches(self, place: Place) -> Bool {
 fn selectors_of(patterns: [Pattern]) -> List<[Selector]> {
   patterns.map(pattern => pattern.selectors[..])
 }
+
+// What a selection has met with in one side's run.
+pub data Coverage {
+  // The patterns that haven't matched anything, each taken alone. The watched ones come first.
+  unmatched: List<Pattern> = [],
+  // Whether a watch list has left nothing to compare at every step.
+  is_watching_nothing: Bool = false,
+}
+
+pub fn Coverage.new(selection: Selection) -> Coverage {
+  Coverage {
+    unmatched: selection.watched + selection.set_aside,
+    is_watching_nothing: not selection.watched.is_empty(),
+  }
+}
+
+// Takes a step's whole state, and what it was cut down to.
+pub fn Coverage.add(edit self, state: Value, cut: Value) {
+  @unmatched.retain(pattern => not pattern.matches_in(state))
+  if cut is not :ignored(_) { @is_watching_nothing = false }
+}

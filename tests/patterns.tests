@@ -94,6 +94,51 @@ test "runs that agree say what was set aside, whatever their lengths" {
     and patterns == Patterns { set_aside: ["(state)"] }
 }
 
+test "runs that agree say what was watched, and what never matched" {
+  request = Request.with_patterns(watch: ["units[0 to 1]", "scoer"], set_aside: ["units[*].glow"])
+  expect "{search(request, game)}" == """
+    The runs agree in steps 0 to 99.
+    Watched: units[0 to 1], scoer
+    Set aside: units[*].glow
+    Never matched: scoer
+    """
+}
+
+test "nothing matches what's inside an ignored value" {
+  expect "{search(Request.with_patterns(watch: ["host.key", "score"]), game)}" == """
+    The runs parted at step 70:
+      score: 0 on the left, 5 on the right
+    How it spread:
+      step 70: score
+    Watched: host.key, score
+    Never matched: host.key
+    """
+}
+
+test "a pattern matches by itself, whatever the others cover" {
+  request = Request.with_patterns(watch: ["z", "score", "units[0].hp", "host"], set_aside: [
+    "a", "units", "units[1]", "clock", "z",
+  ])
+  expect search(request, game).patterns().never_matched == ["z", "host", "a", "z"]
+}
+
+test "a watch list that leaves nothing to compare fails" {
+  request = each(
+    Request.with_patterns(watch: ["scoer"]),
+    Request.with_patterns(watch: ["score"], set_aside: ["score"]),
+  )
+  expect search(request, game) fails :nothing_compared
+}
+
+test "one step of one run is enough for a match, even after the other has ended" {
+  request = Request.with_patterns(watch: ["bonus"])
+  var longer = run(:left, game)
+  longer[77] = :record([("bonus", :nothing)])
+  (lefts, rights) = each((longer[..], longer[..50]), (longer[..50], longer[..]))
+  expect search_runs(request, lefts, rights) is :ended_early(_, _, patterns)
+    and patterns == Patterns { watched: ["bonus"] }
+}
+
 // The right alone gains a unit at step 10, which gains `hp` at step 30.
 fn late_unit(side: Side, step: Int) -> Value {
   var fields: List<(Text, Value)> = [("note", :text("secret"))]
@@ -154,7 +199,7 @@ test "only a star reaches into an unordered collection, which is still compared 
   expect search(Request.with_patterns(set_aside: ["crew[*].mood"]), crew) is :agreed(_, _)
 
   by_index = search(Request.with_patterns(set_aside: ["crew[0].mood"]), crew)
-  expect parting(by_index).0 == 5
+  expect parting(by_index).0 == 5 and by_index.patterns().never_matched == ["crew[0].mood"]
 
   expect parting(search(Request.with_patterns(watch: ["crew[*].mood"]), crew))
     == (5, [`crew: only the left has [{mood: 0}], and only the right has [{mood: 1}]`])
