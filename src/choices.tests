@@ -8,7 +8,7 @@ import ./value { Value }
 // The model's patterns are never parsed. The real code is given their texts.
 pub data Choice { watched: List<List<Selector>> = [], set_aside: List<List<Selector>> = [] }
 
-pub fn texts_of(patterns: [List<Selector>]) -> List<Text> {
+pub fn written(patterns: [List<Selector>]) -> List<Text> {
   patterns.map(selectors => {
     if selectors.is_empty() { return "(state)" }
 
@@ -100,4 +100,42 @@ pub fn Choice.marked(self, value: Value, way: Way = []) -> Value {
 
 fn Choice.is_watched(self, way: Way) -> Bool {
   @watched.is_empty() or @watched.any(selectors => covers(selectors, way))
+}
+
+pub fn Choice.watches(self, place: [Segment]) -> Bool {
+  var way = Way()
+  for segment in place { way.push(segment) }
+  @is_watched(way)
+}
+
+pub fn Choice.never_matched(self, states: [Value]) -> List<Text> {
+  ways = Set.of(states.flat_map(state => ways_in(state, [])))
+  written((@watched + @set_aside).filter(selectors => not ways.any(way => covers(selectors, way))))
+}
+
+// Changes each value that isn't compared.
+pub fn Choice.scrambled(self, value: Value, way: Way = []) -> Value {
+  if @marked(value, way) is :ignored(_) { return with_other_contents(value) }
+
+  match value {
+    :list(items) =>
+      :list(List.filled_by(items.size, i => @scrambled(items[i], then(way, :item(i)))))
+    :record(fields) => :record(
+      fields.map(((name, field)) => (copy name, @scrambled(field, then(way, :field(name)))))
+    )
+    :unordered(items) => :unordered(items.map(item => @scrambled(item, then(way, none))))
+    else => value
+  }
+}
+
+// It keeps the shape, since a recording does say which patterns matched.
+fn with_other_contents(value: Value) -> Value {
+  match value {
+    :list(items) => :list(items.map(item => with_other_contents(item)))
+    :record(fields) =>
+      :record(fields.map(((name, field)) => (copy name, with_other_contents(field))))
+    :unordered(items) => :unordered(items.map(item => with_other_contents(item)))
+    :ignored(_) => :ignored(:text("secret"))
+    else => :text("secret")
+  }
 }

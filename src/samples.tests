@@ -117,7 +117,17 @@ fn model_differences(a: Value, b: Value, at: List<Segment>) -> List<ModelDiffere
 
 // Whether each place at which two states differ was found once, with each side's own value there.
 pub fn matches_model(found: [Difference], left: Value, right: Value) -> Bool {
-  expected = model_differences(left, right, [])
+  matches_model_at(found, left, right, [[]])
+}
+
+// The same, if the states are compared at just these places.
+pub fn matches_model_at(
+  found: [Difference],
+  left: Value,
+  right: Value,
+  places: [List<Segment>],
+) -> Bool {
+  expected = places.flat_map(at => model_differences(value_at(left, at), value_at(right, at), at))
   found.size == expected.size and expected.all(model => found.any(each => {
     each.place.segments == model.at
       and shows(each.left, model.left)
@@ -130,6 +140,14 @@ fn shows(shown: Value?, actual: Value) -> Bool {
     shown is none
   } else {
     shown is some(value) and model_same(value, actual)
+  }
+}
+
+fn value_at(value: Value, at: [Segment]) -> Value {
+  match (value, at.first() else return value) {
+    (:list(items), :item(index)) => value_at(item_of(items, index), at[1..])
+    (:record(fields), :field(name)) => value_at(field_of(fields, name), at[1..])
+    else => :ignored(:nothing)
   }
 }
 

@@ -1,12 +1,15 @@
 // Compares whole searches with a model that simply looks at every field of every step.
 
 import random
+import ./choices { Choice, random_choice, written }
 import ./envelope
+import ./outcome { Divergence }
 import ./place { Segment }
 import ./recorder { Recorder }
 import ./request { Budget }
 import ./samples {
-  disguised, is_inside, is_narrower, matches_model, model_same, mutate, random_value,
+  disguised, is_inside, is_narrower, matches_model, matches_model_at, model_same, mutate,
+  random_value,
 }
 import ./value { Value }
 
@@ -199,13 +202,23 @@ fn flatten(value: Value, at: List<Segment>, edit nodes: Map<List<Segment>, Value
   }
 }
 
-// Returns the step at which each node first differs.
-fn model_onsets(lefts: [Value], rights: [Value]) -> Map<List<Segment>, Int> {
+// Leaves out the lists and records that are only around something watched.
+fn compared_nodes(state: Value, choice: Choice) -> Map<List<Segment>, Value> {
+  var nodes = Map<List<Segment>, Value>()
+  flatten(state, [], edit nodes)
+  nodes.retain((node, value) => choice.watches(node) or value is :unordered(_))
+  nodes
+}
+
+// Returns the step at which each node first differs, in states that `choice` has marked.
+fn model_onsets(
+  lefts: [Value],
+  rights: [Value],
+  choice: Choice = Choice {},
+) -> Map<List<Segment>, Int> {
   var onsets = Map<List<Segment>, Int>()
   for step, left in lefts {
-    var xs = Map<List<Segment>, Value>(), ys = Map<List<Segment>, Value>()
-    flatten(left, [], edit xs)
-    flatten(rights[step], [], edit ys)
+    (xs, ys) = (compared_nodes(left, choice), compared_nodes(rights[step], choice))
     for node in xs.keys() + ys.keys() {
       is_same = xs.get(node) is some(x) and ys.get(node) is some(y) and model_same(x, y)
       if not is_same and not onsets.has(node) { onsets[node] = step }
@@ -232,6 +245,16 @@ fn check_spread(seed: u64, make_runs: fn(edit random.Rng) -> (List<Value>, List<
   budget = random_budget(edit rng)
   (lefts, rights) = make_runs(edit rng)
   :diverged(divergence) = outcome_of(Request.whole_run(budget), lefts, rights) else return
+  check_waves(divergence, budget, lefts, rights, Choice {})
+}
+
+fn check_waves(
+  divergence: Divergence,
+  budget: Budget,
+  lefts: [Value],
+  rights: [Value],
+  choice: Choice,
+) {
   end = divergence.spread.compared_until
   is_equal_length = lefts.size == rights.size
   expect divergence.step <= end < min(lefts.size, rights.size)
@@ -241,7 +264,7 @@ fn check_spread(seed: u64, make_runs: fn(edit random.Rng) -> (List<Value>, List<
   expect divergence.spread.left_out
     == if end < last_shared { Steps { first: end + 1, last: last_shared } } else { none }
 
-  onsets = model_onsets(lefts[..end + 1], rights)
+  onsets = model_onsets(lefts[..end + 1], rights, choice)
   waves = divergence.spread.waves
 
   expect waves[0].steps == Steps { first: divergence.step, last: divergence.step }
@@ -271,6 +294,82 @@ fn check_spread(seed: u64, make_runs: fn(edit random.Rng) -> (List<Value>, List<
     for step in steps.first..min(lefts.size, rights.size) {
       expect model_same(lefts[step], rights[step])
     }
+  }
+}
+
+fn request_for(choice: Choice, budget: Budget) -> Request {
+  Request.with_patterns(written(choice.watched), written(choice.set_aside), budget)
+}
+
+// Makes runs that differ often, so that some of the differences are in what's watched.
+fn noisy_runs(edit rng: random.Rng) -> (List<Value>, List<Value>) {
+  var state = Value.list(List.filled_by(3, _ => random_value(edit rng, 3)))
+  var lefts = List<Value>(), rights = List<Value>()
+  for _ in 0..20 {
+    if rng.below(4) == 0 { mutate(edit state, edit rng) }
+    var other = disguised(state, edit rng)
+    if rng.below(3) == 0 { mutate(edit other, edit rng) }
+    lefts.push(state)
+    rights.push(other)
+  }
+
+  if rng.below(2) == 0 { lefts.truncate(1 + rng.below(20)) }
+  if rng.below(2) == 0 { (lefts, rights) } else { (rights, lefts) }
+}
+
+test "a search with patterns has the model's step, fields, spread and lists" (seed: u64) {
+  var rng = random.new(seed)
+  budget = random_budget(edit rng)
+  (lefts, rights) = noisy_runs(edit rng)
+  choice = random_choice(edit rng, lefts + rights)
+  (xs, ys) = (lefts.map(state => choice.marked(state)), rights.map(state => choice.marked(state)))
+  whole = request_for(choice, budget)
+  if not choice.watched.is_empty() and (xs + ys).all(state => state is :ignored(_)) {
+    expect outcome_of(whole, lefts, rights) fails :nothing_compared
+    return
+  }
+
+  outcome = outcome_of(whole, lefts, rights)
+  expect outcome.patterns() == Patterns {
+    watched: written(choice.watched),
+    set_aside: written(choice.set_aside),
+    never_matched: choice.never_matched(lefts + rights),
+  }
+
+  length = min(xs.size, ys.size)
+  step = model_onsets(xs[..length], ys, choice).values().min() else {
+    expect outcome is :agreed(steps, _) | :ended_early(_, steps, _) and steps.count() == length
+    return
+  }
+
+  :diverged(divergence) = outcome else panic("the divergence was missed")
+  nodes = Set.of(compared_nodes(xs[step], choice).keys() + compared_nodes(ys[step], choice).keys())
+  outermost =
+    nodes.keys().filter(node => node.is_empty() or not choice.watches(node[..node.size - 1]))
+  expect divergence.step == step
+  expect matches_model_at(divergence.differences, xs[step], ys[step], outermost)
+  check_waves(divergence, budget, xs, ys, choice)
+}
+
+test "setting a value aside gives the report that marking it on both sides does" (seed: u64) {
+  var rng = random.new(seed)
+  budget = random_budget(edit rng)
+  (lefts, rights) = noisy_runs(edit rng)
+  choice = Choice { set_aside: random_choice(edit rng, lefts + rights).set_aside }
+  (xs, ys) = (lefts.map(state => choice.marked(state)), rights.map(state => choice.marked(state)))
+  report = "{outcome_of(request_for(choice, budget), lefts, rights)}"
+  expect report.cut_text("\nSet aside: ").0 == "{outcome_of(Request.whole_run(budget), xs, ys)}"
+}
+
+test "what isn't compared changes no byte of any recording in a search" (seed: u64) {
+  var rng = random.new(seed)
+  (lefts, rights) = noisy_runs(edit rng)
+  choice = random_choice(edit rng, lefts + rights)
+  whole = request_for(choice, random_budget(edit rng))
+  replays = (copy search_from(whole, lefts, rights).0) catch :nothing_compared { [] }
+  scrambled = lefts.map(state => choice.scrambled(state))
+  for request in replays + [whole] {
+    expect record(request, 0, scrambled).to_bytes() == record(request, 0, lefts).to_bytes()
   }
 }
 

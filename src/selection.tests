@@ -1,5 +1,5 @@
 import random
-import ./choices { random_choice, texts_of }
+import ./choices { random_choice, written }
 import ./samples { model_same, random_value }
 
 fn sailor(id: Int, mood: Value) -> Value { :record([("id", :int(id)), ("mood", mood)]) }
@@ -37,7 +37,7 @@ test "a state is cut down to what the model leaves unmarked" (seed: u64) {
   state = Value.list(List.filled_by(4, _ => random_value(edit rng, 4)))
   for _ in 0..10 {
     choice = random_choice(edit rng, [state])
-    selection = Selection.parse(texts_of(choice.watched), texts_of(choice.set_aside))
+    selection = Selection.parse(written(choice.watched), written(choice.set_aside))
     expect model_same(selection.cut_down(state), choice.marked(state))
   }
 }

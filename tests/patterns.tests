@@ -205,6 +205,19 @@ test "only a star reaches into an unordered collection, which is still compared 
     == (5, [`crew: only the left has [{mood: 0}], and only the right has [{mood: 1}]`])
 }
 
+test "not even the names of fields that aren't compared are sent" {
+  budget = Budget { parts: each(1, 3, 256) }
+  request = each(
+    Request.with_patterns(watch: ["*.hp"], budget: budget),
+    Request.with_patterns(set_aside: ["(s to t)", "*.(s to t)"], budget: budget),
+  )
+  outcome = search(request, (side, step) => :record([
+    ("secret unit", :record([("glow", :int(0))])),
+    ("unit", :record([("hp", :int(drift(side, step, 5))), ("secret field", :nothing)])),
+  ]))
+  expect parting(outcome) == (5, ["unit.hp: 0 on the left, 1 on the right"])
+}
+
 fn odd_names(side: Side, step: Int) -> Value {
   :record([
     ("a.b", :int(drift(side, step, 1))),
