@@ -16,6 +16,21 @@ data Case {
   budget: Budget,
   // Otherwise only the last flag differs.
   do_all_differ: Bool = false,
+  has_patterns: Bool = false,
+}
+
+// The patterns watch every flag, and look through the whole state for something that isn't there.
+fn Case.first_request(self) -> Request {
+  if not @has_patterns { return Request.whole_run(@budget) }
+
+  flags: Text = match @shape {
+    :list | :unordered => "[*]"
+    :ids => "*"
+    :entities => "boats.*.flag"
+    :chain => "next" + ".next".repeat(@size - 1)
+  }
+
+  Request.with_patterns(watch: [flags], set_aside: ["{flags}.clock"], budget: @budget)
 }
 
 fn Case.state(self, is_off: Bool) -> Value {
@@ -51,7 +66,7 @@ fn Case.record(self, is_right: Bool, request: Request) -> Recording {
 }
 
 fn Case.is_solved(self) -> Bool {
-  whole = Request.whole_run(@budget)
+  whole = @first_request()
   outcome = parted.locate(@record(false, whole), @record(true, whole), (side, request) => {
     @record(side is :right, request)
   })
@@ -86,5 +101,7 @@ fn main() -> u8 {
     }
   }
 
+  cases.push(Case { shape: :chain, size: 100_000, budget: Budget {} })
+  cases += cases.map(case => Case { ..case, has_patterns: true })
   if cases.count(case => not case.passes()) == 0 { 0 } else { 1 }
 }
