@@ -6,7 +6,7 @@ import ./fingerprint { fingerprint, modulus, same_values_have_one_fingerprint, s
 import ./outline { Outline }
 import ./place { Place }
 import ./request { Request }
-import ./selection { Coverage }
+import ./selection { Coverage, same_states_are_seen_alike }
 import ./steps { Steps }
 import ./tally { Tally, same_states_add_the_same }
 import ./timeline { Timeline, checkpoints_split_the_run, equal_lengths_keep_the_same_checkpoints }
@@ -70,18 +70,19 @@ pub fn Recorder.wants(self, step: Size) -> Bool { @request.steps.has(step) }
 // the others.
 pub fn Recorder.record(edit self, step: Size, state: Value) fails RecordError {
   spec is_wanted = old @request.steps.has(step)
+  spec seen = (old @request).selection.seen(state)
 
-  claim fails
-    == (is_wanted and (step != (old self).next_step() or repeated_name(state) is not none))
+  claim fails == (is_wanted and (step != (old self).next_step() or repeated_name(seen) is not none))
   claim if fails or not is_wanted { identical(self, old self) }
 
   claim if succeeds and is_wanted { @follows(old self, step, state) }
 
-  // The newest checkpoint holds all of this step's fingerprint, on top of the earlier steps'.
+  // The newest checkpoint adds the fingerprint of all that's compared to the earlier steps'.
   claim if succeeds and @request.compared().has(step) {
     @timeline.length == old @timeline.length + 1
       and @tally.prints.sum() % modulus
-        == ((old @tally.prints).sum() + fingerprint(state, step_seed(step))) % modulus
+        == ((old @tally.prints).sum() + compared_print(step, seen, @request.selection.around(seen)))
+          % modulus
   }
 
   if not @wants(step) { return }
@@ -99,6 +100,8 @@ pub fn Recorder.record(edit self, step: Size, state: Value) fails RecordError {
 
 // Records the next step, whose state has been cut down by any patterns.
 fn Recorder.add(edit self, step: Size, state: Value) fails RecordError {
+  proved require @wants(step) and step == @next_step()
+
   if repeated_name(state) is some(name) { fail :repeated_name(name) }
 
   // A list or record has a fingerprint of its own, which mustn't count unless it's watched.
@@ -124,18 +127,20 @@ fn Recorder.next_step(self) -> Int { @request.steps.first + @timeline.length + @
 
 // Whether a recorder's fingerprints are an earlier one's, with this step added.
 spec fn Recorder.follows(self, earlier: Recorder, step: Size, state: Value) -> Bool {
+  seen = earlier.request.selection.seen(state)
+  around = earlier.request.selection.around(seen)
   if not earlier.request.compared().has(step) {
     return @request == earlier.request
       and @tally == earlier.tally
       and @timeline == earlier.timeline
-      and earlier.overrun.added(step, state, none) returns _
-      and @overrun == earlier.overrun.added(step, state, none)
+      and earlier.overrun.added(step, seen, around) returns _
+      and @overrun == earlier.overrun.added(step, seen, around)
   }
 
   @request == earlier.request
     and @overrun == earlier.overrun
-    and earlier.tally_for(@tally.outline).added(step, state) returns _
-    and @tally == earlier.tally_for(@tally.outline).added(step, state)
+    and earlier.tally_for(@tally.outline).added(step, seen, around) returns _
+    and @tally == earlier.tally_for(@tally.outline).added(step, seen, around)
     and earlier.timeline.added(@tally.prints) returns _
     and @timeline == earlier.timeline.added(@tally.prints)
 }
@@ -145,8 +150,9 @@ spec fn Recorder.tally_for(self, outline: Outline) -> Tally {
   if @timeline.length == 0 { Tally.new(outline) } else { @tally }
 }
 
-// If two recorders' fingerprints match, they still do after a step whose states are the same.
-// That such states are divided into the same parts, at the first step, is only tested.
+// If two recorders' fingerprints match, they still do after a step whose states are the same, or
+// are once they've been cut down. That such states are divided into the same parts, at the
+// first step, is only tested.
 pub proof fn same_states_are_recorded_alike(
   before: (Recorder, Recorder),
   after: (Recorder, Recorder),
@@ -154,13 +160,21 @@ pub proof fn same_states_are_recorded_alike(
   a: Value,
   b: Value,
 ) {
-  require before.0.is_level_with(before.1) and are_same(a, b)
+  spec chosen = before.0.request.selection
+
+  require before.0.is_level_with(before.1)
+  require are_same(a, b) or are_same(chosen.seen(a), chosen.seen(b))
   require after.0.follows(before.0, step, a) and after.1.follows(before.1, step, b)
   require before.0.timeline.length > 0 or after.0.tally.outline == after.1.tally.outline
+
   claim after.0.is_level_with(after.1)
 
-  same_states_add_the_same(before.0.tally_for(after.0.tally.outline), step, a, b)
-  same_values_have_one_fingerprint(a, b, step_seed(step))
+  (x, y) = (chosen.seen(a), chosen.seen(b))
+  around = (chosen.around(x), chosen.around(y))
+  same_states_are_seen_alike(chosen, a, b)
+  same_states_add_the_same(before.0.tally_for(after.0.tally.outline), step, x, y, around)
+  same_values_have_one_fingerprint(x, y, step_seed(step))
+  if around is (some(p), some(q)) { same_values_have_one_fingerprint(p, q, step_seed(step)) }
 }
 
 spec fn Recorder.is_level_with(self, other: Recorder) -> Bool {

@@ -56,7 +56,10 @@ pub type Search {
 
 // Starts from each side's recording of its whole run.
 pub fn Search.new(left: Recording, right: Recording) -> Search fails SearchError {
-  claim if left.has_prints_of(right) {
+  spec is_empty = left.coverage.is_watching_nothing and right.coverage.is_watching_nothing
+
+  claim (fails :nothing_compared) == (left.request == right.request and is_empty)
+  claim if left.has_prints_of(right) and not is_empty {
     succeeds and result.next() is :done(:agreed(steps, _)) and steps == left.steps()
   }
 

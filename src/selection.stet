@@ -2,8 +2,8 @@
 
 import ./pattern { Pattern, PatternError, Selector }
 import ./place { Place }
-import ./sieve { Sieve, sift }
-import ./value { Value }
+import ./sieve { Sieve, are_both_gone_or_same, sift, sifted, sifted_alike }
+import ./value { Value, are_same }
 
 // An empty watch list watches everything.
 pub data Selection { watched: List<Pattern> = [], set_aside: List<Pattern> = [] }
@@ -19,20 +19,45 @@ pub fn Selection.has_patterns(self) -> Bool { not @watched.is_empty() or not @se
 
 // Returns the state with just the compared values, and the lists and records around them.
 pub fn Selection.cut_down(self, state: Value) -> Value {
-  sieve = Sieve {
+  sift(state, @sieve()) else :ignored(:nothing)
+}
+
+fn Selection.sieve(self) -> Sieve {
+  Sieve {
     wanted: if @watched.is_empty() { none } else { selectors_of(@watched) },
     unwanted: selectors_of(@set_aside),
   }
-
-  sift(state, sieve) else :ignored(:nothing)
 }
 
 // Returns just the lists and records that are around the watched values, in a state that's been cut
 // down. They aren't compared themselves, though an unordered collection is.
 pub fn Selection.surroundings(self, cut: Value) -> Value? {
-  if @watched.is_empty() { return none }
+  if @watched.is_empty() { none } else { sift(cut, @surroundings_sieve()) }
+}
 
-  sift(cut, Sieve { wanted: none, unwanted: selectors_of(@watched), keeps_unordered: false })
+fn Selection.surroundings_sieve(self) -> Sieve {
+  Sieve { wanted: none, unwanted: selectors_of(@watched), keeps_unordered: false }
+}
+
+// All that a recording's parts, fingerprints and values are made from.
+pub spec fn Selection.seen(self, state: Value) -> Value {
+  if @has_patterns() { sifted(state, @sieve()) else :ignored(:nothing) } else { state }
+}
+
+pub spec fn Selection.around(self, cut: Value) -> Value? {
+  if @watched.is_empty() { none } else { sifted(cut, @surroundings_sieve()) }
+}
+
+pub proof fn same_states_are_seen_alike(selection: Selection, a: Value, b: Value) {
+  spec x = selection.seen(a)
+  spec y = selection.seen(b)
+
+  require are_same(a, b) or are_same(x, y)
+
+  claim are_same(x, y) and are_both_gone_or_same(selection.around(x), selection.around(y))
+
+  if are_same(a, b) { sifted_alike(a, b, selection.sieve()) }
+  sifted_alike(x, y, selection.surroundings_sieve())
 }
 
 pub fn Selection.watches(self, place: Place) -> Bool {

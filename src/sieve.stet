@@ -1,7 +1,9 @@
 // Cuts a state down by patterns. What's cut out is the same as if it were ignored.
 
+part proofs/sieve
+
 import ./pattern { Selector, Slot }
-import ./value { Value }
+import ./value { Value, are_same, fields_pair_up, items_pair_up, partner_of_field, partner_of_item }
 
 // Says what to keep of one value. It has the rest of each pattern that has matched on the way to
 // that value, so an empty one covers it.
@@ -43,14 +45,18 @@ fn Sieve.keeps_nothing(self) -> Bool {
 // Returns what the sieve keeps of a value, if anything. The rest leaves no trace, not even a name,
 // except that a list's items keep their positions.
 pub fn sift(value: Value, sieve: Sieve) -> Value? {
+  claim identical(result, sifted(value, sieve))
+
   if sieve.keeps_nothing() { return none }
 
   match value {
     :list(items) => {
       var kept = List<Value>()
       for index, item in items {
+        invariant identical(kept, sifted_items(items, index, sieve))
+
         inner = sift(item, sieve.inside(:item(index))) else continue
-        while kept.size < index { kept.push(:ignored(:nothing)) }
+        if kept.size < index { kept.grow_to(index, :ignored(:nothing)) }
         kept.push(inner)
       }
 
@@ -58,7 +64,9 @@ pub fn sift(value: Value, sieve: Sieve) -> Value? {
     }
     :record(fields) => {
       var kept = List<(Text, Value)>()
-      for (name, field) in fields {
+      for at, (name, field) in fields {
+        invariant identical(kept, fields[..at].filter_map(each => sifted_field(each, sieve)))
+
         inner = sift(field, sieve.inside(:field(name))) else continue
         kept.push((copy name, inner))
       }
@@ -69,7 +77,13 @@ pub fn sift(value: Value, sieve: Sieve) -> Value? {
       if not sieve.keeps_unordered { return none }
 
       inside = sieve.inside(:unordered_item)
-      kept = items.filter_map(item => sift(item, inside))
+      var kept = List<Value>()
+      for at, item in items {
+        invariant identical(kept, items[..at].filter_map(each => sifted(each, inside)))
+
+        if sift(item, inside) is some(inner) { kept.push(inner) }
+      }
+
       if sieve.wants_all() or not kept.is_empty() { :unordered(kept) } else { none }
     }
     :ignored(_) => none

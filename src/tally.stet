@@ -9,6 +9,7 @@ import ./fingerprint {
 }
 import ./outline { Outline, root }
 import ./place { Segment }
+import ./sieve { are_both_gone_or_same }
 import ./value { Value, are_same, fields_pair_up, partner_of_field }
 
 // A part's print covers what's in it but in none of its children. Together they cover the whole
@@ -39,9 +40,20 @@ pub fn Tally.add(edit self, step: Size, state: Value) {
 
 // Takes some of a step's state back out of the prints.
 pub fn Tally.subtract(edit self, step: Size, state: Value) {
+  claim (@prints.sum() + print_of(state, step_seed(step))) % modulus
+    == (old @prints).sum() % modulus
+  claim identical(self, Tally { ..old self, prints: @prints }) and @prints.size == old @prints.size
+  claim every part, print in @prints {
+    print == (old @prints)[part] -% wrapping_sum(0, @share(step, state, part))
+  }
+
   var shares = List.filled(@prints.size, u64(0))
   Router { outline: @outline, children: @children }.add(state, step_seed(step), root, edit shares)
-  for part, share in shares { @prints[part] -%= share }
+  for part, share in shares {
+    invariant (@prints.sum() + shares[..part].sum()) % modulus == (old @prints).sum() % modulus
+
+    @prints[part] -%= share
+  }
 }
 
 spec fn wrapping_sum(print: u64, amount: Int) -> u64 {
@@ -50,17 +62,32 @@ spec fn wrapping_sum(print: u64, amount: Int) -> u64 {
 }
 
 // Returns a copy that has the step too, since a claim can't call a method that edits.
-pub fn Tally.added(self, step: Size, state: Value) -> Tally {
+pub fn Tally.added(self, step: Size, state: Value, surroundings: Value?) -> Tally {
   var tally = self
   tally.add(step, state)
+  if surroundings is some(around) { tally.subtract(step, around) }
   tally
 }
 
-pub proof fn same_states_add_the_same(tally: Tally, step: Size, a: Value, b: Value) {
-  require are_same(a, b)
-  claim if tally.added(step, a) returns x and tally.added(step, b) returns y { x == y }
+pub proof fn same_states_add_the_same(
+  tally: Tally,
+  step: Size,
+  a: Value,
+  b: Value,
+  around: (Value?, Value?),
+) {
+  require are_same(a, b) and are_both_gone_or_same(around.0, around.1)
+  claim if tally.added(step, a, around.0) returns x and tally.added(step, b, around.1) returns y {
+    x == y
+  }
 
-  prove every part in 0..tally.prints.size {
+  same_states_have_the_same_shares(tally, step, a, b)
+  if around is (some(x), some(y)) { same_states_have_the_same_shares(tally, step, x, y) }
+}
+
+proof fn same_states_have_the_same_shares(tally: Tally, step: Size, a: Value, b: Value) {
+  require are_same(a, b)
+  claim every part in 0..tally.prints.size {
     tally.share(step, a, part) == tally.share(step, b, part)
   } by {
     shares_match(tally.router(), a, b, step_seed(step), root, part)
