@@ -51,12 +51,14 @@ pub fn locate<E>(
 ) -> Outcome fails SearchError | E {
   // The search ends. This bound is loose, and a million steps take three replays by default.
   claim Search.add.calls.size <= min(left.steps().count(), right.steps().count())
+  claim if succeeds { search.are_patterns_of(result.patterns(), left.request) }
 
   var narrowing = Search.new(left, right)
   loop {
     invariant Search.add.calls.size
         + (if narrowing.next() is :replay(asked) { asked.compared().count() } else { 0 })
       <= min(left.steps().count(), right.steps().count())
+    invariant narrowing.keeps_to(left.request)
 
     match narrowing.next() {
       :replay(wanted) => narrowing.add(replay(:left, wanted), replay(:right, wanted))

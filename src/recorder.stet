@@ -76,6 +76,7 @@ pub fn Recorder.record(edit self, step: Size, state: Value) fails RecordError {
   claim if fails or not is_wanted { identical(self, old self) }
 
   claim if succeeds and is_wanted { @follows(old self, step, state) }
+  claim identical(@values, old @values) or identical(@values, @request.focus.values_in(seen))
 
   // The newest checkpoint adds the fingerprint of all that's compared to the earlier steps'.
   claim if succeeds and @request.compared().has(step) {

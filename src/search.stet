@@ -64,6 +64,10 @@ pub fn Search.new(left: Recording, right: Recording) -> Search fails SearchError
   }
 
   claim if succeeds { result.expects_repeat_of(left, right) }
+  claim if succeeds {
+    result.keeps_to(left.request) and result.keeps_to(right.request)
+  }
+
   claim if succeeds and result.next() is :replay(next) {
     next.compared().is_narrower_than(left.request.steps)
       and left.steps().covers(result.steps_for(:left, next))
@@ -120,6 +124,10 @@ pub fn Search.add(edit self, left: Recording, right: Recording) fails SearchErro
       and is_faithful(left, asked, (old self).steps_for(:left, asked), old @left_print)
       and is_faithful(right, asked, (old self).steps_for(:right, asked), old @right_print))
   claim if succeeds { @expects_repeat_of(left, right) }
+  claim every first: Request {
+    if (old self).keeps_to(first) { @keeps_to(first) }
+  }
+
   claim if succeeds and @next() is :replay(next) {
     (old self).next() is :replay(asked) and next.steps.is_narrower_than(asked.compared())
   }
@@ -147,6 +155,19 @@ spec fn Search.expects_repeat_of(self, left: Recording, right: Recording) -> Boo
   :replay(request) = @progress else return true
   @left_print == left.print_over(@steps_for(:left, request))
     and @right_print == right.print_over(@steps_for(:right, request))
+}
+
+// Whether the next replay carries this request's patterns, or the outcome names them.
+pub spec fn Search.keeps_to(self, first: Request) -> Bool {
+  are_patterns_of(@patterns, first) and match @progress {
+    :replay(request) => request.selection == first.selection
+    :done(outcome) => outcome.patterns() == @patterns
+  }
+}
+
+pub spec fn are_patterns_of(patterns: Patterns, request: Request) -> Bool {
+  patterns.watched == request.selection.watched.map(pattern => pattern.text)
+    and patterns.set_aside == request.selection.set_aside.map(pattern => pattern.text)
 }
 
 // A replay that went another way than its first run would lead to some other divergence.

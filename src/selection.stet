@@ -2,7 +2,10 @@
 
 import ./pattern { Pattern, PatternError, Selector }
 import ./place { Place }
-import ./sieve { Sieve, are_both_gone_or_same, sift, sifted, sifted_alike }
+import ./sieve {
+  Sieve, agree_under, are_both_gone_or_same, differ_only_under, only_wanted_values_leave_a_trace,
+  sift, sifted, sifted_alike, unwanted_values_leave_no_trace,
+}
 import ./value { Value, are_same }
 
 // An empty watch list watches everything.
@@ -58,6 +61,26 @@ pub proof fn same_states_are_seen_alike(selection: Selection, a: Value, b: Value
 
   if are_same(a, b) { sifted_alike(a, b, selection.sieve()) }
   sifted_alike(x, y, selection.surroundings_sieve())
+}
+
+pub proof fn whats_set_aside_is_never_seen(
+  selection: Selection,
+  pattern: Pattern,
+  a: Value,
+  b: Value,
+) {
+  require selection.set_aside.has(pattern) and differ_only_under(pattern.selectors, a, b)
+  claim identical(selection.seen(a), selection.seen(b))
+
+  unwanted_values_leave_no_trace(pattern.selectors, a, b, selection.sieve())
+}
+
+pub proof fn only_whats_watched_is_seen(selection: Selection, a: Value, b: Value) {
+  require selection.watched.size > 0
+  require every pattern in selection.watched { agree_under(pattern.selectors, a, b) }
+  claim identical(selection.seen(a), selection.seen(b))
+
+  only_wanted_values_leave_a_trace(a, b, selection.sieve())
 }
 
 pub fn Selection.watches(self, place: Place) -> Bool {

@@ -1,6 +1,6 @@
 // Cuts a state down by patterns. What's cut out is the same as if it were ignored.
 
-part proofs/sieve
+part proofs/sieve, proofs/left_out
 
 import ./pattern { Selector, Slot }
 import ./value { Value, are_same, fields_pair_up, items_pair_up, partner_of_field, partner_of_item }
