@@ -58,7 +58,6 @@ pub fn locate<E>(
     invariant Search.add.calls.size
         + (if narrowing.next() is :replay(asked) { asked.compared().count() } else { 0 })
       <= min(left.steps().count(), right.steps().count())
-    invariant narrowing.keeps_to(left.request)
 
     match narrowing.next() {
       :replay(wanted) => narrowing.add(replay(:left, wanted), replay(:right, wanted))

@@ -60,6 +60,8 @@ pub proof fn same_states_are_seen_alike(selection: Selection, a: Value, b: Value
   claim are_same(x, y) and are_both_gone_or_same(selection.around(x), selection.around(y))
 
   if are_same(a, b) { sifted_alike(a, b, selection.sieve()) }
+
+  // The surroundings come from sifting a second time.
   sifted_alike(x, y, selection.surroundings_sieve())
 }
 
