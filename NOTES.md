@@ -25,8 +25,7 @@
 - A budget has at least two checkpoints and one part.
 - Older checkpoints stay evenly spaced, and their spacing doubles when they no longer fit. A quarter
   of the budget, up to 256 checkpoints, keeps every one of the latest steps.
-- A mark on just one side is a difference. An ignored field counts as missing, and an unordered
-  collection isn't the same as a list.
+- A field that just one side ignores counts as missing there.
 - A recording with no steps is refused, so that two unused recorders can't seem to agree.
 - An ignored item still takes up its position in a list.
 - A recording's parts come from the state at its first step. A field that appears later counts

@@ -65,13 +65,67 @@ A state is a `Value`. Record every step, in order, and always the whole state.
 An unordered collection is compared, and sent, as a whole. If its items have ids, make it a record
 with the ids as names, and the search can go down to one item's field.
 
+A mark on just one side is a difference, since it's part of the state.
+
+A state's depth has two limits. If the last replay's values are more than 255 levels deep,
+`to_bytes` fails with `TooDeep`. Within one program, the stack is the limit: 100,000 levels work,
+and a million panic. Printing a value, or comparing an unordered one, takes time by the square of
+its depth, which is a second at 10,000 levels and a minute at 100,000.
+
+### Choosing what's compared
+To look past a harmless difference, or to ask when one field first differed, give the first request
+patterns to `watch` or to `set_aside`. They hold for every replay, and travel in the request's
+bytes, so `run` doesn't change. In the example above:
+
+```stet
+request = Request.with_patterns(watch: ["boat", "crwe"], set_aside: ["*.fuel"])
+```
+```text
+The runs parted at step 618:
+  boat.distance: 2903729 on the left, 2903728 on the right
+How it spread:
+  step 618: boat.distance
+Watched: boat, crwe
+Set aside: *.fuel
+Never matched: crwe
+```
+
+Any place that a report prints is a pattern, and stars and ranges may come at any level.
+
+| Pattern | Matches |
+|-|-|
+| `boat.fuel`, `units[3]` | A record's field, or a list's item |
+| `"a.b"`, `"*"` | A field whose name isn't a plain word. It's quoted as in JSON |
+| `units[16 to 31]`, `ids.(a to f)` | A range, with both its ends. Names are in byte order |
+| `*.fuel` | `fuel` in any field |
+| `units[*].hp` | `hp` in any item. Only `[*]` matches an unordered collection's items |
+| `(state)` | The whole state |
+
+A pattern covers each value that it matches, with everything inside, whenever it appears. Nothing
+matches an ignored value or its contents. `with_patterns` fails with `:malformed(pattern)` or
+`:backward_range(pattern)`, and a search refuses recordings that were made with different lists.
+
+- **What's set aside** is treated as if both sides had marked it ignored, even if it's watched.
+- **With a watch list,** only what it covers is compared. The records and lists around those values
+  make no difference by themselves, and a watched value that one side lacks is shown at its own
+  place, as missing. An unordered collection is still compared whole, with its items cut down to
+  what's watched. An item or collection that holds nothing watched doesn't count.
+- If a watch list leaves nothing to compare in all of both runs, the search fails with
+  `:nothing_compared`.
+
+The step, the fields, the spread and the check that a replay repeats its run all go by what's
+compared. Of the rest, a recording only says which patterns matched something.
+
 ### Outcomes
 | `Outcome` | Means |
 |-|-|
-| `:agreed(steps)` | The fingerprints matched at every step |
-| `:ended_early(side, steps)` | They matched until that side's run ended |
+| `:agreed(steps, patterns)` | The fingerprints matched at every step |
+| `:ended_early(side, steps, patterns)` | They matched until that side's run ended |
 | `:diverged(found)` | Some values differ, even if only for one step |
 
+- `outcome.patterns()` has the lists `watched`, `set_aside` and `never_matched`, and the outcome's
+  text ends with those that aren't empty. The last has each pattern that, taken alone, matched
+  nothing at any step of either run.
 - `found.step` is the first step that differed.
 - `found.differences` has each field that differed then: its `place`, and its `left` and `right`
   values. For an unordered field, `unmatched_items()` gives what only one side has.
@@ -110,29 +164,43 @@ be checked. The shorter side can stop where its run did, at `request.compared().
 ### Budgets
 Both sides start from the same request, such as
 `Request.whole_run(Budget { checkpoints: 1024, parts: 64 }, first_step: 1)`. The default is 256 of
-each, from step 0. A checkpoint has an eight-byte fingerprint for each part, so a default recording
-takes at most about half a megabyte. The last replay, of one step, also holds its parts' values.
+each, from step 0, and `with_patterns` takes a `budget` and a `first_step` too. A checkpoint has an
+eight-byte fingerprint for each part, so a default recording takes at most about half a megabyte.
+The last replay, of one step, also holds its parts' values.
 More checkpoints mean fewer replays, and more parts mean fewer values and a more detailed spread.
+
+With patterns, the recorder copies what's compared at each step, and tries the patterns one by one.
+A few of them make the demo take up to three times as long.
 
 ## What's proved
 Here, two values are *the same* if the table of states says so. `are_same` in src/value.stet states
 that without printing or hashing anything. The proofs are about calls that return.
+
+**Patterns**
+- Changing a value that's set aside doesn't change what a state is cut down to. Nor does changing
+  values that aren't watched, if the state keeps its shape on the way to the watched ones. Other
+  changes of shape, reading a pattern, which names and indexes it matches, and that nothing else is
+  cut out, are only tested.
+- Every replay that a search asks for has the first request's patterns, and every outcome has its
+  two lists. Printing them, and finding those that never matched, are only tested.
 
 **Recording**
 - A recording never has more checkpoints than its budget, and always has one at the last step that's
   compared.
 - Recordings of the same steps, with the same checkpoint budget, have checkpoints at the same steps.
 - Each step adds the whole state's fingerprint to the recording, however the state is divided into
-  parts. That different values get different fingerprints, and that each goes to the right part, is
-  only tested.
+  parts. With patterns, that's the cut-down state's, less the lists and records around what's
+  watched. That different values get different fingerprints, and that each goes to the right part,
+  is only tested.
 - States that are the same are recorded with the same fingerprints, given the same parts, whatever
-  their unordered fields' order or their ignored contents. Recordings with the same parts and
-  fingerprints agree, with no replay. That such states are divided into the same parts is only
-  tested.
-- The values that a recorder puts in a recording hold no ignored contents. That the names of its
-  parts give none away is only tested.
-- A step is refused just when it's wanted, and is out of order or has a repeated name. It then
-  changes nothing. Finding the repeated names is only tested.
+  their unordered fields' order or their ignored contents. So are states that are the same once
+  they're cut down. Recordings with the same parts and fingerprints agree, with no replay, unless
+  both say that their watch list left nothing. That such states are divided into the same parts,
+  and that a recording says so just when nothing was left, are only tested.
+- The values that a recorder puts in a recording come from the cut-down state, and hold no ignored
+  contents. That the names of its parts give nothing else away is only tested.
+- A step is refused just when it's wanted, and is out of order or has a repeated name once it's cut
+  down. It then changes nothing. Finding the repeated names is only tested.
 
 **Searching**
 - A divergence always has a difference, and each difference has two values that aren't the same and
@@ -147,7 +215,7 @@ that without printing or hashing anything. The proofs are about calls that retur
 ## What's only tested
 - Runs that differ are never said to agree, even if a side behaves differently in its replays.
 - The step, the fields, their values and the spread match a plain model that looks at every field
-  of every step, in runs of equal and of unequal length.
+  of every step, in runs of equal and of unequal length, with patterns and without.
 - Values that aren't the same never print alike, so the comparison of values misses none.
 - No recording in a search has more parts than its budget.
 - Requests and recordings survive the trip as bytes, and damaged ones are refused.
@@ -155,10 +223,10 @@ that without printing or hashing anything. The proofs are about calls that retur
   test/cost.stet.
 
 ## What's checked at run time
-`from_bytes` checks a checksum, and that a recording keeps its checkpoint budget and has a
-fingerprint for each part. The search fails with `:unconfirmed` if fingerprints differed but no
-values do, or if something differs outside the parts whose values were recorded. That can happen if
-you start a search from another one's last request.
+`from_bytes` checks a checksum, that each pattern is well formed, and that a recording keeps its
+checkpoint budget and has a fingerprint for each part. The search fails with `:unconfirmed` if
+fingerprints differed but no values do, or if something differs outside the parts whose values were
+recorded. That can happen if you start a search from another one's last request.
 
 Fingerprints have 64 bits, and aren't cryptographic. A difference is very unlikely to slip past
 them by chance, but someone who wants to hide one can.
