@@ -41,3 +41,16 @@ test "a state is cut down to what the model leaves unmarked" (seed: u64) {
     expect model_same(selection.cut_down(state), choice.marked(state))
   }
 }
+
+fn around_in_ship(watch: [Text]) -> Text? {
+  selection = Selection.parse(watch, [])
+  "{try selection.surroundings(selection.cut_down(ship()))}"
+}
+
+test around_in_ship {
+  []               => none
+  ["(state)"]      => none
+  ["guns"]         => `{}`
+  ["guns[1]"]      => `{guns: []}`
+  ["crew[*].mood"] => `{}`
+}
