@@ -1,9 +1,7 @@
 # Notes
 
 ## Open questions
-- **What if a watched value only appears after the shorter run has ended?** It was there at a step
-  of one run, so the search doesn't fail, and the pattern isn't listed as never matched. The outcome
-  is that the runs agree until one ends, though the steps that they share had nothing to compare.
+None.
 
 ## Rules that must always hold
 1. A recording never has more checkpoints than its budget.
@@ -20,6 +18,8 @@
 11. What I set aside or don't watch never causes a difference, and its contents are never put in a
     recording.
 12. I'm never told that my runs agree without being told which patterns limited the comparison.
+13. No value in a printed difference takes more than 100 characters.
+14. Shortening never changes what a search finds, or the values that my program gets from it.
 
 ## Other rules
 - A budget has at least two checkpoints and one part.
@@ -46,3 +46,8 @@
 - Setting everything aside, with no watch list, isn't a failure. The runs agree.
 - A search that starts from a replay's request knows only those steps, so what never matched, and
   whether there was anything to compare, go by them.
+- A watched value that only appears after the shorter run has ended counts as something to compare.
+  Its pattern isn't listed as never matched, and the runs agree until one ends.
+- A shortened value keeps the first character at which its text differs from the other side's, so
+  that rule 5 holds of the printed line too. At least 32 characters before that one and 31 after it
+  are kept, where the text has them. `...` never stands for fewer than four characters.
