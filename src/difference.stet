@@ -1,5 +1,6 @@
 // Compares actual values, which is the only way that a divergence is confirmed.
 
+import ./excerpt { shortened }
 import ./members { members_of }
 import ./place { Place, Segment }
 import ./selection { Selection }
@@ -124,12 +125,18 @@ fn surplus(items: [Value], others: [Value]) -> List<Value> {
 
 Difference is Shown {
   fn text(self) -> Text {
-    if @unmatched_items() is some((left, right)) {
+    if @unmatched_items() is some((lefts, rights)) {
+      (left, right) = both_shortened("{lefts}", "{rights}")
       "{@place}: only the left has {left}, and only the right has {right}"
     } else {
-      "{@place}: {side_text(@left)} on the left, {side_text(@right)} on the right"
+      (left, right) = both_shortened(side_text(@left), side_text(@right))
+      "{@place}: {left} on the left, {right} on the right"
     }
   }
+}
+
+fn both_shortened(left: Str, right: Str) -> (Text, Text) {
+  (shortened(left, right), shortened(right, left))
 }
 
 fn side_text(value: Value?) -> Text {
