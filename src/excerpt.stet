@@ -66,7 +66,6 @@ fn shared_length(a: Str, b: Str) -> Int {
 
   var a_rest = a, b_rest = b, count = 0
   while a_rest.next_char() is some(char) and b_rest.next_char() == char {
-    invariant 0 <= count <= min(xs.size, ys.size) and xs[..count] == ys[..count]
     invariant utf8_chars(a_rest) == xs[count..] and utf8_chars(b_rest) == ys[count..]
 
     count += 1
@@ -84,9 +83,6 @@ fn chars_between(text: Str, start: Int, end: Int) -> Str {
   cut = front.first_chars(start).size
   proof utf8_chars_cut(text, front.size)
   proof utf8_chars_cut(front, cut)
-  proof utf8_chars_size(front)
-  proof utf8_chars_size(front[..cut])
-  proof utf8_chars_size(front[cut..])
   front[cut..]
 }
 
@@ -96,5 +92,7 @@ pub proof fn excerpts_differ(a: Str, b: Str) {
   claim excerpt(a, b) != excerpt(b, a)
 
   utf8_back(a, b)
+
+  // Both excerpts have their first differing character at the same position.
   prove shared_length(a, b) == shared_length(b, a)
 }
