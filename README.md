@@ -140,6 +140,25 @@ compared. Of the rest, a recording only says which patterns matched something.
 - `found.spread.left_out` gives any last steps of a shorter run that the spread doesn't cover. Then
   `agreed_again()` is none, since it can't tell. To cover them, record both runs to the same step.
 
+### Long values
+When a difference is printed, alone or in a report, a value whose text has more than 100 characters
+is shortened to at most 100, and followed by its whole text's length. A character is a Unicode code
+point, and quotes and brackets count. These two buffers have 60,000 bytes, and differ in one:
+
+```text
+ram: bytes(00000000000000...00000000000000000000000000000000ab000000000000000000000000000000...000000000) (120,007 characters) on the left, bytes(00000000000000...00000000000000000000000000000000cd000000000000000000000000000000...000000000) (120,007 characters) on the right
+```
+
+- What's kept is the first 20 characters, the last 10, and those around the first character at which
+  the two sides' texts differ. They may differ again in what's left out after that.
+- Each stretch that's left out becomes `...`, which counts toward the 100. A cut never splits a
+  character, but it may fall inside a number, an escape or a byte's two digits.
+- For an unordered collection, each list of the items that only one side has counts as one value.
+- Places and patterns are never shortened, and no difference is dropped.
+
+A difference's `left`, `right` and `unmatched_items()` still have the whole values, and a value that
+you print by itself is whole.
+
 ### On two machines
 Requests and recordings have `to_bytes` and `from_bytes`, which detects damage. The package does no
 input or output, so carry the bytes however you like. If `locate` doesn't suit, drive a `Search`:
@@ -204,13 +223,21 @@ that without printing or hashing anything. The proofs are about calls that retur
 
 **Searching**
 - A divergence always has a difference, and each difference has two values that aren't the same and
-  print differently, or a value on just one side. That those are the values that the left and the
-  right side had at that place is only tested.
+  whose whole texts differ, or a value on just one side. That those are the values that the left and
+  the right side had at that place is only tested.
 - Each replay compares some of the steps of the request before it, but not all, so a search needs
   only so many. That it asks for no other parts is only tested.
 - A replay is refused unless it has the request and the steps that were asked for, and matches the
   fingerprint that its own side had for those steps. Working that fingerprint out is only tested.
 - A replay that's refused changes nothing.
+
+**Shortening**
+- A text of up to 100 characters is left whole. A longer one is cut to at most 100, which include
+  its first 20 and its last 10, and is followed by its length. That the rest of what's kept is the
+  text's own, in order, is only tested.
+- Two long texts that differ still differ once they're shortened, even without their lengths.
+- These are about the shortening itself. That a printed difference puts both its values through it
+  is only tested.
 
 ## What's only tested
 - Runs that differ are never said to agree, even if a side behaves differently in its replays.
