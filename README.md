@@ -192,41 +192,46 @@ With patterns, the recorder copies what's compared at each step, and tries the p
 A few of them make the demo take up to three times as long.
 
 ## What's proved
-Here, two values are *the same* if the table of states says so. `are_same` in src/value.stet states
-that without printing or hashing anything. The proofs are about calls that return.
+The proofs are about calls that return. They don't say that a search finds a difference, or finds it
+at the right step. That's only tested.
+
+Two values are *the same* if the table under "States" says so, as `are_same` in src/value.stet does
+for the proofs. A state's *compared values* are those that your patterns leave, or all of them if
+you gave none. Reading a pattern, and which names and indexes it matches, are only tested.
 
 **Patterns**
-- Changing a value that's set aside doesn't change what a state is cut down to. Nor does changing
-  values that aren't watched, if the state keeps its shape on the way to the watched ones. Other
-  changes of shape, reading a pattern, which names and indexes it matches, and that nothing else is
-  cut out, are only tested.
-- Every replay that a search asks for has the first request's patterns, and every outcome has its
-  two lists. Printing them, and finding those that never matched, are only tested.
+- Changing a value that's set aside doesn't change the compared values.
+- Nor does changing one that isn't watched, if the state keeps its shape on the way to the watched
+  values. Other changes of shape are only tested, and so is that the patterns leave out nothing more
+  than they should.
+- Every replay has the first request's patterns, and every outcome lists them. Printing them, and
+  finding those that never matched, are only tested.
 
 **Recording**
-- A recording never has more checkpoints than its budget, and always has one at the last step that's
-  compared.
+- A recording never has more checkpoints than its request's budget, and always has one at the last
+  step that's compared. That each replay's request keeps the budget that you chose is only tested.
 - Recordings of the same steps, with the same checkpoint budget, have checkpoints at the same steps.
-- Each step adds the whole state's fingerprint to the recording, however the state is divided into
-  parts. With patterns, that's the cut-down state's, less the lists and records around what's
-  watched. That different values get different fingerprints, and that each goes to the right part,
-  is only tested.
-- States that are the same are recorded with the same fingerprints, given the same parts, whatever
-  their unordered fields' order or their ignored contents. So are states that are the same once
-  they're cut down. Recordings with the same parts and fingerprints agree, with no replay, unless
-  both say that their watch list left nothing. That such states are divided into the same parts,
-  and that a recording says so just when nothing was left, are only tested.
-- The values that a recorder puts in a recording come from the cut-down state, and hold no ignored
-  contents. That the names of its parts give nothing else away is only tested.
-- A step is refused just when it's wanted, and is out of order or has a repeated name once it's cut
-  down. It then changes nothing. Finding the repeated names is only tested.
+- Each step adds the fingerprint of all the compared values to the recording, however the state is
+  divided into parts. That different values get different fingerprints, and that each goes to the
+  right part, is only tested.
+- If two sides' compared values are the same, and are divided into the same parts, they get the same
+  fingerprints, whatever their unordered fields' order or their ignored contents. That they are
+  divided into the same parts is only tested.
+- Two recordings of one request that have the same parts and fingerprints agree, with no replay,
+  unless the watch list left nothing to compare. Noticing that it left nothing is only tested.
+- The values in a recording are taken from what your patterns leave, and hold no ignored contents.
+  That the names of its parts give nothing else away is only tested.
+- A step that was asked for is refused if it's out of order, or if the compared values repeat a
+  name, and never otherwise. A refused step changes nothing. Finding a repeated name is only tested.
 
 **Searching**
-- A divergence always has a difference, and each difference has two values that aren't the same and
-  whose whole texts differ, or a value on just one side. That those are the values that the left and
-  the right side had at that place is only tested.
-- Each replay compares some of the steps of the request before it, but not all, so a search needs
-  only so many. That it asks for no other parts is only tested.
+- A divergence always has a difference. Each difference has a value on just one side, or two values
+  that aren't the same and whose whole texts differ. That those are the values that the two sides
+  had at that place is only tested. So is working out which unordered items only one side has, which
+  is what a report prints for two such collections.
+- A search ends, since each replay compares some of the previous request's steps, but not all. That
+  it takes only a few replays, and that none asks for parts outside the previous request's, is only
+  tested.
 - A replay is refused unless it has the request and the steps that were asked for, and matches the
   fingerprint that its own side had for those steps. Working that fingerprint out is only tested.
 - A replay that's refused changes nothing.
@@ -235,9 +240,9 @@ that without printing or hashing anything. The proofs are about calls that retur
 - A text of up to 100 characters is left whole. A longer one is cut to at most 100, which include
   its first 20 and its last 10, and is followed by its length. That the rest of what's kept is the
   text's own, in order, is only tested.
-- Two long texts that differ still differ once they're shortened, even without their lengths.
-- These are about the shortening itself. That a printed difference puts both its values through it
-  is only tested.
+- Two long texts that differ still differ once they're shortened side by side, even without their
+  lengths.
+- That a printed difference shortens its two values in this way is only tested.
 
 ## What's only tested
 - Runs that differ are never said to agree, even if a side behaves differently in its replays.
