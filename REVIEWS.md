@@ -8,8 +8,7 @@ One bug, on an unusual state. No search gave a wrong answer.
   a linked list of 20,000 nodes, each `{value, next}`, that ends in `:nothing`. Every `value` is 0,
   except on the right from step 2, where every one is 1.
 - **Right answer:** the runs parted at step 2, with 20,000 differences. README.md says that depth
-  has just two limits, and that within one program "100,000 levels work". The state is about a
-  megabyte.
+  has just two limits, and that within one program "100,000 levels work".
 - **What it did:** with 8 GB allowed, and nothing printed, `locate` stopped with "the work ran out
   of memory". So it did at 100,000 nodes. Shorter lists get the right count of differences, but
   2,000 nodes take 0.3 GB, 5,000 take 1.6 GB and 10,000 take 6.3 GB. If only the last node differs,
