@@ -48,3 +48,46 @@ Each of these was tried. README.md or NOTES.md names or allows all but the last 
 - A recording with each bit flipped, cut at each byte, doubled, or read as a request. All were
   refused.
 - README.md's first two examples, in a new project that added the package.
+
+## 2027-01-08, a second review, at e115678
+No new bug. The code hasn't changed since the review above, so its bug is still open. This one looked
+where that didn't, from a new project that added the package.
+
+### For the owner to decide
+Each of these was tried, and README.md, NOTES.md or the ticket allows it.
+- **An unordered field's order can hide what differs in the printed line.** Two units are each
+  `{id, name, speed, team}`, with a name of 80 letters, and `speed` is 3 on the left and 4 on the
+  right. If both sides give them in the same order, the line shows the speeds. If the right reverses
+  them, it shows no `speed`, and its halves differ only in `id: 1` and `id: 2`, though both sides
+  have both ids.
+- **A range of numeric ids silently means other ids.** README.md suggests ids as names, and names are
+  in byte order. With ids 0 to 199, watching `(1 to 20)` says that the runs agree when 7 differs.
+  Setting it aside does when 150 differs.
+- **"100,000 levels work" is only true of native code.** With `stet run --wasm`, a chain of 1,000
+  records works, and one of 2,000 panics on its depth. With `--js`, 2,000 work and 5,000 panic.
+  README.md does say that the stack is the limit. Release builds for those two weren't tried.
+- **A run that ends early can lose half of its spread.** With runs of 16,000 and a million steps that
+  part at step 500, the spread leaves out steps 8,192 to 15,999, and so misses a second field that
+  goes wrong at 9,001. The report names those steps.
+- **Texts that differ can look alike in a report.** A no-break space, a combining accent, U+FEFF and
+  DEL are printed as they are. So are U+009B and U+202E, which some terminals act on.
+- **A shortened buffer doesn't say where it differs.** Of 60,000 zero bytes, changing byte 1,234 or
+  byte 51,234 to 1 gives the very same report.
+- **Hiding a difference on purpose takes ten lines of arithmetic, and no search.** That matters if
+  one side may cheat. The state is a list of 10,000 integers, 100 and then zeros, in steps 0 to 9.
+  At step 5 the right's begins with 999 and -3699812523998142595, and the runs are said to agree.
+
+### What was tried, and held
+- 2,000 random searches as native code, JavaScript and Wasm. All three gave the same reports, and
+  the same hashes of the replay requests' and recordings' bytes. They had NaNs, 64-bit integers,
+  names that UTF-8 and UTF-16 order differently, patterns and unequal lengths. Each search was
+  resumed from its saved bytes after every replay. No other processor was tried.
+- Every Unicode character as a field's name, with its printed place then sent as a pattern to set
+  aside. About 400,000 pairs of neighboring floats, at every finite exponent, were all told apart.
+- 385,792 requests and recordings with one byte set to each value, and the checksum mended. About
+  158,000 were read and used in a search, and none caused a panic.
+- Replays given with their sides swapped, or given twice, were refused, and the search went on.
+- Budgets of 2^56, a state whose 100,000 ids shift at each step, a growing log, a 300 by 300 grid,
+  100,000 nested unordered collections with many ties, and 500 differing texts of 200 KB. With a
+  budget of 500,000 parts, time and memory grew in step with the state, from 25,000 to 200,000 items.
+- Searches inside a user's own `stet test`, and 100,000 levels in a native development build.
