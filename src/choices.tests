@@ -3,6 +3,7 @@
 import random
 import ./pattern { Selector }
 import ./place { Place, Segment }
+import ./samples { model_between }
 import ./value { Value }
 
 // The model's patterns are never parsed. The real code is given their texts.
@@ -71,7 +72,7 @@ fn covers(selectors: [Selector], way: Way) -> Bool {
 
     is_match = match (selector, way[level]) {
       (:any_field, some(:field(_))) | (:any_item, some(:item(_)) | none) => true
-      (:segment(:fields(first, last)), some(:field(name))) => first <= name <= last
+      (:segment(:fields(first, last)), some(:field(name))) => model_between(first, name, last)
       (:segment(:items(first, last)), some(:item(index))) => first <= index <= last
       (:segment(only), some(segment)) => only == segment
       else => false

@@ -1,4 +1,6 @@
+import random
 import ./place { Place }
+import ./samples { model_between, model_precedes, random_name }
 
 fn selectors_of(text: Str) -> List<Selector> { copy Pattern.parse(text).selectors }
 
@@ -17,10 +19,31 @@ test selectors_of {
 
 test "any place that's printed is a pattern for that place" (segments: List<Segment>) {
   text = "{Place { segments }}"
-  if segments.any(each => (each is :items(a, b) and a > b) or (each is :fields(c, d) and c > d)) {
+  if segments.any(
+    each => (each is :items(a, b) and a > b) or (each is :fields(c, d) and model_precedes(d, c))
+  ) {
     expect Pattern.parse(text) fails :backward_range(_)
   } else {
     expect selectors_of(text) == segments.map(segment => Selector.segment(segment))
+  }
+}
+
+test "a range has just the names between its ends, unless it's backward" (seed: u64) {
+  var rng = random.new(seed)
+  names = List.filled_by(12, _ => random_name(edit rng))
+  for first in names {
+    for last in names {
+      text = "{Place {}.then(:fields(first, last))}"
+      if model_precedes(last, first) {
+        expect Pattern.parse(text) fails :backward_range(_)
+        continue
+      }
+
+      range = Pattern.parse(text)
+      for name in names {
+        expect range.covers(Place {}.then(:field(name))) == model_between(first, name, last)
+      }
+    }
   }
 }
 
@@ -42,8 +65,16 @@ test "a malformed pattern is refused" {
   }
 }
 
-test "a backward range is refused, with names in byte order" {
-  text = each("units[5 to 2]", "ids.(f to a)", "[10 to 9].hp", "(a to B)", "(9 to 10)")
+test "a backward range is refused" {
+  text = each(
+    "units[5 to 2]",
+    "ids.(f to a)",
+    "[10 to 9].hp",
+    "(a to B)",
+    "(10 to 9)",
+    "(7 to 007)",
+    "(1f to 2)",
+  )
   expect Pattern.parse(text) fails :backward_range(quoted) and quoted == text
 }
 

@@ -33,6 +33,36 @@ fn random_values(edit rng: random.Rng, depth: Int) -> List<Value> {
   List.filled_by(count, _ => random_value(edit rng, depth))
 }
 
+// Draws numbers that often tie or don't fit in 64 bits, and names that only look like numbers.
+pub fn random_name(edit rng: random.Rng) -> Text {
+  number = "{rng.below([12, 120][rng.below(2)])}"
+  match rng.below(10) {
+    0 | 1 => "0".repeat(1 + rng.below(2)) + number
+    2 => number + "9".repeat(30)
+    3 => ["u", "-", "+", " ", "٣"][rng.below(5)] + number
+    4 => number + ["f", ".5", "_", "/", ":"][rng.below(5)]
+    5 => ["", "a", "B", "é"][rng.below(4)]
+    else => number
+  }
+}
+
+// README.md's order of names. Numbers of one width are in order of value if they're in byte order.
+pub fn model_precedes(a: Str, b: Str) -> Bool {
+  width = max(a.size, b.size)
+  match (is_all_digits(a), is_all_digits(b)) {
+    (true, true) => (a.pad_start(width, '0'), a) < (b.pad_start(width, '0'), b)
+    (true, false) => true
+    (false, true) => false
+    (false, false) => a < b
+  }
+}
+
+fn is_all_digits(name: Str) -> Bool { name != "" and name.bytes.all(c => "0123456789".has(c)) }
+
+pub fn model_between(first: Str, name: Str, last: Str) -> Bool {
+  not model_precedes(name, first) and not model_precedes(last, name)
+}
+
 // Changes everything that mustn't matter, at every depth.
 pub fn disguised(value: Value, edit rng: random.Rng) -> Value {
   match value {
@@ -162,9 +192,9 @@ pub fn is_inside(inner: [Segment], outer: Place) -> Bool {
   for at, around in outer.segments {
     segment = inner.get(at) else return false
     is_covered = match segment {
-      :field(name) => around.has_name(name)
+      :field(name) => model_has_name(around, name)
       :item(index) => around.has_index(index)
-      :fields(first, last) => around.has_name(first) and around.has_name(last)
+      :fields(first, last) => model_has_name(around, first) and model_has_name(around, last)
       :items(first, last) => around.has_index(first) and around.has_index(last)
     }
 
@@ -172,6 +202,14 @@ pub fn is_inside(inner: [Segment], outer: Place) -> Bool {
   }
 
   true
+}
+
+fn model_has_name(segment: Segment, name: Str) -> Bool {
+  if segment is :fields(first, last) {
+    model_between(first, name, last)
+  } else {
+    segment == :field(name)
+  }
 }
 
 // Whether a request has fewer steps than an earlier one, and no other steps or parts.

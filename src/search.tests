@@ -9,7 +9,7 @@ import ./recorder { Recorder }
 import ./request { Budget }
 import ./samples {
   disguised, is_inside, is_narrower, matches_model, matches_model_at, model_same, mutate,
-  random_value,
+  random_name, random_value,
 }
 import ./value { Value }
 
@@ -349,6 +349,36 @@ test "a search with patterns has the model's step, fields, spread and lists" (se
   expect divergence.step == step
   expect matches_model_at(divergence.differences, xs[step], ys[step], outermost)
   check_waves(divergence, budget, xs, ys, choice)
+}
+
+// Makes runs of one wide record, whose fields each go wrong at a step of their own, or never do.
+fn runs_with_ids(edit rng: random.Rng) -> (List<Value>, List<Value>) {
+  names = Set.of(List.filled_by(60, _ => random_name(edit rng))).keys()
+  onsets = names.map(name => (copy name, rng.below(100)))
+  lefts = List.filled(12, Value.record(names.map(name => (copy name, Value.bool(false)))))
+  rights = List.filled_by(12, step => {
+    Value.record(onsets.map(((name, onset)) => (copy name, Value.bool(step >= onset))))
+  })
+
+  (lefts, rights)
+}
+
+test "whatever the names, a place in a report means the same as a pattern" (seed: u64) {
+  var rng = random.new(seed)
+  budget = random_budget(edit rng)
+  (lefts, rights) = runs_with_ids(edit rng)
+  outcome = outcome_of(Request.whole_run(budget), lefts, rights)
+  check_outcome(outcome, 0, lefts, rights)
+  :diverged(divergence) = outcome else return
+  check_waves(divergence, budget, lefts, rights, Choice {})
+
+  for place in divergence.spread.waves.flat_map(wave => wave.reached) {
+    inside = model_onsets(lefts, rights).filter((node, _) => is_inside(node, place))
+    watched = outcome_of(Request.with_patterns(watch: ["{place}"]), lefts, rights)
+    :diverged(again) = watched else panic("the divergence was missed")
+    expect inside.values().min() == again.step
+    expect matches_model_at(again.differences, lefts[again.step], rights[again.step], inside.keys())
+  }
 }
 
 test "setting a value aside gives the report that marking it on both sides does" (seed: u64) {
