@@ -20,6 +20,9 @@ None.
 12. I'm never told that my runs agree without being told which patterns limited the comparison.
 13. No value in a printed difference takes more than 100 characters.
 14. Shortening never changes what a search finds, or the values that my program gets from it.
+15. A range whose ends are numbers covers just the numbers between them, and a range that a report
+    prints means the same when I use it as a pattern.
+16. An older request or recording may be refused as another version's, but is never misread.
 
 ## Other rules
 - A budget has at least two checkpoints and one part.
@@ -39,6 +42,8 @@ None.
 - A pattern has no spaces but those around `to` and inside quotes. A name needs quotes unless it's
   all ASCII letters, digits and `_`. `(state)` stands alone. An index that no list could have is
   malformed.
+- The tie between two spellings of a number holds at a range's ends too. `(7 to 9)` leaves out `007`
+  but has `009`, and `(7 to 007)` is backward.
 - A repeated name is only refused among what's compared.
 - With a watch list, a side is shown as missing wherever it has nothing to compare. If one has an
   unordered collection where the other has a list around watched values, both are shown there, cut

@@ -96,7 +96,8 @@ Any place that a report prints is a pattern, and stars and ranges may come at an
 |-|-|
 | `boat.fuel`, `units[3]` | A record's field, or a list's item |
 | `"a.b"`, `"*"` | A field whose name isn't a plain word. It's quoted as in JSON |
-| `units[16 to 31]`, `ids.(a to f)` | A range, with both its ends. Names are in byte order |
+| `units[16 to 31]`, `ids.(a to f)` | A range, with both its ends |
+| `units.(1 to 20)` | A range of ids, which has `7` but not `150`. See "The order of names" |
 | `*.fuel` | `fuel` in any field |
 | `units[*].hp` | `hp` in any item. Only `[*]` matches an unordered collection's items |
 | `(state)` | The whole state |
@@ -115,6 +116,15 @@ matches an ignored value or its contents. `with_patterns` fails with `:malformed
 
 The step, the fields, the spread and the check that a replay repeats its run all go by what's
 compared. Of the rest, a recording only says which patterns matched something.
+
+### The order of names
+Patterns and the places in a report use one order, so a range that's printed means the same as a
+pattern. A name of one or more ASCII digits, and nothing else, is a *number*, however long. Numbers
+come first, by value, with ties in byte order. All other names follow, in byte order:
+
+    007, 7, 9, 10, "", "-3", 1f, B, a, u10, u7
+
+Ids such as `u7`, `-3` and `1f` aren't numbers, so `(u1 to u20)` has `u150` but not `u7`.
 
 ### Outcomes
 | `Outcome` | Means |
@@ -160,8 +170,9 @@ A difference's `left`, `right` and `unmatched_items()` still have the whole valu
 you print by itself is whole.
 
 ### On two machines
-Requests and recordings have `to_bytes` and `from_bytes`, which detects damage. The package does no
-input or output, so carry the bytes however you like. If `locate` doesn't suit, drive a `Search`:
+Requests and recordings have `to_bytes` and `from_bytes`, which detects damage, and fails with
+`:unknown_format` for another version's bytes. The package does no input or output, so carry the
+bytes however you like. If `locate` doesn't suit, drive a `Search`:
 
 ```stet
 var search = parted.Search.new(left, right)

@@ -3,8 +3,8 @@
 
 import xxh
 
-// Change the number whenever the encoding or the fingerprints change.
-const header = "parted 4\n"
+// Change the number whenever the encoding, the fingerprints or the order of names change.
+const header = "parted 5\n"
 const checksum_size = 8
 
 pub type ReadError = unknown_format | damaged | invalid

@@ -1,6 +1,7 @@
 // Patterns that match places in a state, such as units[*].hp. Any place that's printed is one.
 
 import json
+import ./names { precedes }
 import ./place { Place, Segment, word_bytes }
 import ./value { Value }
 
@@ -101,7 +102,7 @@ pub Pattern is StandIn {
 fn is_backward(selector: Selector) -> Bool {
   match selector {
     :segment(:items(first, last)) => first > last
-    :segment(:fields(first, last)) => first > last
+    :segment(:fields(first, last)) => precedes(last, first)
     else => false
   }
 }

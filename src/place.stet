@@ -2,8 +2,9 @@
 
 import bytes { Bytes }
 import json
+import ./names { precedes }
 
-// The last two are ranges of neighbors, which include both ends. Names are in byte order.
+// The last two are ranges of neighbors, which include both ends.
 pub type Segment =
   | field(Text)
   | item(Size)
@@ -23,7 +24,7 @@ pub fn Segment.has_index(self, index: Size) -> Bool {
 pub fn Segment.has_name(self, name: Str) -> Bool {
   match self {
     :field(only) => name == only
-    :fields(first, last) => first <= name <= last
+    :fields(first, last) => not precedes(last, name) and not precedes(name, first)
     :item(_) | :items(_, _) => false
   }
 }

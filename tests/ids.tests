@@ -1,6 +1,7 @@
 // Ranges of names that are numeric ids, in patterns and in reports.
 
-import parted { Request, Side, Value }
+import codec
+import parted { Recording, Request, Side, Value }
 import ./searches { lines_of, parted_at, places_of, search_runs, search_states }
 
 // Each unit is 0, unless it's one of `changed`.
@@ -46,4 +47,21 @@ test "a range of ids that a report prints can be watched" {
 
 fn stage(side: Side, step: Int) -> Int {
   if side is :left { 0 } else { Int(step >= 3) + Int(step >= 700) }
+}
+
+// Both watch `(1 to 20)`, which in their version covered the recording's field `150`.
+test "a request or a recording from when names were in byte order is refused" {
+  request = codec.from_hex(
+    "70617274656420340a4745362928ca99c68533503299019d71a579f881060760820b9918fc19000119000182"
+      + "c090f8bb001effffffffffffff827c084344606149283120746f2032302900"
+  )
+  recording = codec.from_hex(
+    "70617274656420340a8eedfc8a36eefc87861837ea41dd697c78a7ee79f88533503299019d71a579f8810607"
+      + "60820b9918fc19000119000182c090f8bb001effffffffffffff827c084344606149283120746f2032302900"
+      + "82c001b8d46000842d610b993299c5b501a1024e3dc5b5eb02000000000000000084be5d98761aaab6011900"
+      + "010160810607a102301625b100c1e5054331353082bf9cc5b50000"
+  )
+
+  expect Request.from_bytes(request else panic("not hex")) fails :unknown_format
+  expect Recording.from_bytes(recording else panic("not hex")) fails :unknown_format
 }
