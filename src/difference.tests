@@ -2,9 +2,12 @@ import random
 import ./outline { Outline, root }
 import ./samples { disguised, matches_model, model_same, mutate, random_value }
 
+fn whole_differences(left: Value, right: Value) -> List<Difference> {
+  differences(Map.of_pairs([(Place {}, left)]), Map.of_pairs([(Place {}, right)]))
+}
+
 fn texts(left: Value, right: Value) -> List<Text> {
-  found = differences(Map.of_pairs([(Place {}, left)]), Map.of_pairs([(Place {}, right)]))
-  found.map(difference => "{difference}")
+  whole_differences(left, right).map(difference => "{difference}")
 }
 
 test "the innermost differing fields are named, with both values" {
@@ -32,6 +35,24 @@ test "unordered collections show just the items that have no match" {
   left = Value.unordered([:int(1), :int(2), :int(2), :ignored(:int(9))])
   expect texts(left, :unordered([:int(3), :int(2), :int(1)]))
     == ["(state): only the left has [2], and only the right has [3]"]
+}
+
+test "the unmatched items are each side's extra copies, in the order of their texts" (seed: u64) {
+  var rng = random.new(seed)
+  lefts = List.filled_by(rng.below(30), _ => random_value(edit rng, 1))
+  rights = List.filled_by(rng.below(30), _ => random_value(edit rng, 1))
+  [found] = whole_differences(:unordered(lefts), :unordered(rights)) else return
+  unmatched = found.unmatched_items() else panic("both values are unordered")
+  for (extra, own, others) in [(unmatched.0, lefts, rights), (unmatched.1, rights, lefts)] {
+    expect extra.map(item => "{item}").is_sorted()
+    for item in extra + own {
+      expect copies(item, extra) == max(0, copies(item, own) - copies(item, others))
+    }
+  }
+}
+
+fn copies(item: Value, items: [Value]) -> Int {
+  items.count(each => each is not :ignored(_) and model_same(each, item))
 }
 
 test "there are differences exactly when a plain model says so" (seed: u64) {

@@ -381,6 +381,22 @@ test "whatever the names, a place in a report means the same as a pattern" (seed
   }
 }
 
+test "reordering what's unordered never changes a report" (seed: u64) {
+  var rng = random.new(seed)
+  whole = Request.whole_run(random_budget(edit rng))
+  (lefts, rights) = (crowded_run(edit rng), crowded_run(edit rng))
+  reordered = [lefts, rights].map(run => run.map(state => disguised(state, edit rng)))
+  expect "{outcome_of(whole, reordered[0], reordered[1])}" == "{outcome_of(whole, lefts, rights)}"
+}
+
+// Any two of these runs have collections in which each has several items that the other lacks.
+fn crowded_run(edit rng: random.Rng) -> List<Value> {
+  List.filled_by(3, _ => Value.record([
+    ("crowd", :unordered(List.filled_by(rng.below(12), _ => random_value(edit rng, 2)))),
+    ("other", random_value(edit rng, 3)),
+  ]))
+}
+
 test "setting a value aside gives the report that marking it on both sides does" (seed: u64) {
   var rng = random.new(seed)
   budget = random_budget(edit rng)
