@@ -6,7 +6,7 @@ None.
 ## Rules that must always hold
 1. A recording never has more checkpoints than its budget.
 2. Runs of equal length, with the same budget, keep the same checkpoints.
-3. The order of an unordered field never causes a difference.
+3. The order of an unordered field never causes a difference, or changes the report.
 4. The contents of an ignored field never cause a difference.
 5. I'm never told that my runs diverged without being shown values that really differ, and each is
    the one that its side had at that place.

@@ -62,8 +62,11 @@ A state is a `Value`. Record every step, in order, and always the whole state.
 | `:unordered(items)` | In any order, counting copies. Lists inside it keep their order |
 | `:ignored(value)` | Not at all. Its contents are never put in a recording |
 
-An unordered collection is compared, and sent, as a whole. If its items have ids, make it a record
-with the ids as names, and the search can go down to one item's field.
+An unordered collection is compared, and sent, as a whole. The items that only one side has are
+listed in the byte order of their whole texts, as in `[10, 9]`, so reordering it never changes the
+report. This doesn't pair items by id: the first item on the left may have nothing to do with the
+first on the right. If its items have ids, make it a record with the ids as names, and the search
+can go down to one item's field.
 
 A mark on just one side is a difference, since it's part of the state.
 
@@ -138,7 +141,8 @@ Ids such as `u7`, `-3` and `1f` aren't numbers, so `(u1 to u20)` has `u150` but 
   nothing at any step of either run.
 - `found.step` is the first step that differed.
 - `found.differences` has each field that differed then: its `place`, and its `left` and `right`
-  values. For an unordered field, `unmatched_items()` gives what only one side has.
+  values. For an unordered field, `unmatched_items()` gives what only one side has, in the order in
+  which it's printed.
 - `found.spread.waves` says which parts the difference `reached` in which `steps`. It comes from
   fingerprints, and is coarser further from the divergence, as in `boats[16 to 31]` somewhere in
   steps 768 to 831.
@@ -260,6 +264,7 @@ you gave none. Reading a pattern, and which names and indexes it matches, are on
 - The step, the fields, their values and the spread match a plain model that looks at every field
   of every step, in runs of equal and of unequal length, with patterns and without.
 - Values that aren't the same never print alike, so the comparison of values misses none.
+- Reordering an unordered collection never changes the report.
 - No recording in a search has more parts than its budget.
 - Requests and recordings survive the trip as bytes, and damaged ones are refused.
 - Long runs, large states and large budgets stay within the limits of time and memory in

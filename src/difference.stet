@@ -104,6 +104,7 @@ fn have_members(a: Value, b: Value) -> Bool {
 }
 
 // If both values are unordered, returns the items that only the left has and only the right has.
+// Each list is in the byte order of its items' texts, so a side's own order never shows.
 pub fn Difference.unmatched_items(self) -> (List<Value>, List<Value>)? {
   some(:unordered(left)) = @left else return none
   some(:unordered(right)) = @right else return none
@@ -120,6 +121,7 @@ fn surplus(items: [Value], others: [Value]) -> List<Value> {
     if count > 0 { count -= 1 } else { extra.push(item) }
   }
 
+  extra.sort_by(item => "{item}")
   extra
 }
 
