@@ -145,7 +145,19 @@ fn model_differences(a: Value, b: Value, at: List<Segment>) -> List<ModelDiffere
   }
 }
 
-// Whether each place at which two states differ was found once, with each side's own value there.
+// README.md's order of places.
+fn model_is_earlier(a: [Segment], b: [Segment]) -> Bool {
+  match (a.first(), b.first()) {
+    (some(x), some(y)) if x == y => model_is_earlier(a[1..], b[1..])
+    (some(:item(x)), some(:item(y))) => x < y
+    (some(:field(x)), some(:field(y))) => model_precedes(x, y)
+    (some(:item(_)), some(:field(_))) | (none, some(_)) => true
+    else => false
+  }
+}
+
+// Whether each place at which two states differ was found once, in order, with each side's own
+// value there.
 pub fn matches_model(found: [Difference], left: Value, right: Value) -> Bool {
   matches_model_at(found, left, right, [[]])
 }
@@ -157,12 +169,14 @@ pub fn matches_model_at(
   right: Value,
   places: [List<Segment>],
 ) -> Bool {
-  expected = places.flat_map(at => model_differences(value_at(left, at), value_at(right, at), at))
-  found.size == expected.size and expected.all(model => found.any(each => {
-    each.place.segments == model.at
-      and shows(each.left, model.left)
-      and shows(each.right, model.right)
-  }))
+  var expected =
+    places.flat_map(at => model_differences(value_at(left, at), value_at(right, at), at))
+  expected.sort_with((a, b) => model_is_earlier(a.at, b.at))
+  found.size == expected.size and List.filled_by(found.size, i => i).all(i => {
+    found[i].place.segments == expected[i].at
+      and shows(found[i].left, expected[i].left)
+      and shows(found[i].right, expected[i].right)
+  })
 }
 
 fn shows(shown: Value?, actual: Value) -> Bool {

@@ -381,6 +381,23 @@ test "whatever the names, a place in a report means the same as a pattern" (seed
   }
 }
 
+test "two unrelated states give every difference, in the order of their places" (seed: u64) {
+  var rng = random.new(seed)
+  whole = Request.whole_run(random_budget(edit rng))
+  (lefts, rights) = ([wide_state(edit rng)], [wide_state(edit rng)])
+  check_outcome(outcome_of(whole, lefts, rights), 0, lefts, rights)
+}
+
+// It has enough members to be divided into ranges, and any two share only some of their names.
+fn wide_state(edit rng: random.Rng) -> Value {
+  names = Set.of(List.filled_by(30, _ => random_name(edit rng))).keys()
+  :list([
+    :record(names.map(name => (copy name, random_value(edit rng, 2)))),
+    :list(List.filled_by(rng.below(40), _ => random_value(edit rng, 2))),
+    random_value(edit rng, 2),
+  ])
+}
+
 test "reordering what's unordered never changes a report" (seed: u64) {
   var rng = random.new(seed)
   whole = Request.whole_run(random_budget(edit rng))
