@@ -23,6 +23,7 @@ None.
 15. A range whose ends are numbers covers just the numbers between them, and a range that a report
     prints means the same when I use it as a pattern.
 16. An older request or recording may be refused as another version's, but is never misread.
+17. Differences always come in the order of their places, and none is dropped.
 
 ## Other rules
 - A budget has at least two checkpoints and one part.

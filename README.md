@@ -143,6 +143,9 @@ Ids such as `u7`, `-3` and `1f` aren't numbers, so `(u1 to u20)` has `u150` but 
 - `found.differences` has each field that differed then: its `place`, and its `left` and `right`
   values. For an unordered field, `unmatched_items()` gives what only one side has, in the order in
   which it's printed.
+- The differences come in the order of their places, here and in the report. That goes level by
+  level: items by position, and then fields in the order of names, whichever side has them. A place
+  comes before those inside it.
 - `found.spread.waves` says which parts the difference `reached` in which `steps`. It comes from
   fingerprints, and is coarser further from the divergence, as in `boats[16 to 31]` somewhere in
   steps 768 to 831.
@@ -261,8 +264,8 @@ you gave none. Reading a pattern, and which names and indexes it matches, are on
 
 ## What's only tested
 - Runs that differ are never said to agree, even if a side behaves differently in its replays.
-- The step, the fields, their values and the spread match a plain model that looks at every field
-  of every step, in runs of equal and of unequal length, with patterns and without.
+- The step, the fields, their order, their values and the spread match a plain model that looks at
+  every field of every step, in runs of equal and of unequal length, with patterns and without.
 - Values that aren't the same never print alike, so the comparison of values misses none.
 - Reordering an unordered collection never changes the report.
 - No recording in a search has more parts than its budget.

@@ -28,8 +28,8 @@ fn are_different(left: read Value?, right: read Value?) -> Bool {
   }
 }
 
-// Returns the innermost places at which two sets of values differ. They have to have been cut down
-// by `selection`.
+// Returns the innermost places at which two sets of values differ, in order. The values have to
+// have been cut down by `selection`.
 pub fn differences(
   left: Map<Place, Value>,
   right: Map<Place, Value>,
@@ -48,6 +48,7 @@ pub fn differences(
     collect(selection, edit at, none, value, edit found)
   }
 
+  found.sort_with((a, b) => a.place.is_before(b.place))
   found
 }
 

@@ -31,7 +31,7 @@ pub fn Outcome.patterns(self) -> read Patterns {
 pub type Divergence {
   // The first step at which the runs differed.
   pub readonly step: Size,
-  // Every field that differed at that step.
+  // Every field that differed at that step, in the order of their places.
   pub readonly differences: List<Difference>,
   pub readonly spread: Spread,
   pub readonly patterns: Patterns,

@@ -46,6 +46,21 @@ pub fn Place.then(self, segment: Segment) -> Place {
   Place { segments }
 }
 
+// Orders the places of values, level by level. A place comes before those inside it.
+internal fn Place.is_before(self, other: Place) -> Bool {
+  level = @segments.common_prefix(other.segments).size
+  if level == other.segments.size { return false }
+  if level == @segments.size { return true }
+
+  match (@segments[level], other.segments[level]) {
+    (:item(a), :item(b)) => a < b
+    (:field(a), :field(b)) => precedes(a, b)
+    (:item(_), :field(_)) => true
+    (:field(_), :item(_)) => false
+    else => panic("a value's place has no range")
+  }
+}
+
 Place is Shown {
   fn text(self) -> Text {
     if @segments.is_empty() { return "(state)" }
