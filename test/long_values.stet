@@ -18,6 +18,7 @@ fn main() -> u8 {
   whole = Request.whole_run()
   report = "{parted.locate(record(:left, whole), record(:right, whole), record)}"
   line = "  ram: {printed("ab")} on the left, {printed("cd")} on the right"
+    + ", first differing at byte 40,000,000"
   if report.lines().has(line) { return 0 }
 
   Console.print(report.first_chars(1000))

@@ -104,3 +104,26 @@ test "long values that differ only in the middle are seen to differ" {
     and first.contains("00ab00")
     and second.contains("00cd00")
 }
+
+// The left is all zeros. The right has a 1 at `changed`, if it's that long.
+fn line_for_buffers(left_size: Size, right_size: Size, changed: Int) -> Text {
+  right = List.filled_by(right_size, at => u8(Int(at == changed)))
+  "{difference_in("ram", :bytes(List.filled(left_size, u8(0))), :bytes(right))}"
+}
+
+test "a shortened buffer says where it first differs" {
+  (left_size, right_size, changed, ending) = each(
+    (60_000, 60_000, 1234, "(120,007 characters) on the right, first differing at byte 1,234"),
+    (60_000, 60_000, 51_234, "(120,007 characters) on the right, first differing at byte 51,234"),
+    (60_000, 60_001, -1, "(120,009 characters) on the right, first differing at byte 60,000"),
+    (47, 47, 0, "(101 characters) on the right, first differing at byte 0"),
+  )
+
+  expect line_for_buffers(left_size, right_size, changed).ends_with(ending)
+}
+
+test "buffers that are shown whole don't say so" {
+  rest = "00".repeat(45)
+  expect line_for_buffers(46, 46, 0)
+    == "ram: bytes(00{rest}) on the left, bytes(01{rest}) on the right"
+}
