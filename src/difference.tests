@@ -86,3 +86,39 @@ test "a value that only one side recorded is shown on that side" {
   expect differences(left, right).map(difference => "{difference}")
     == ["a: 1 on the left, missing on the right", "b: missing on the left, 2 on the right"]
 }
+
+// What follows "on the right" in the line for two values, if they differ.
+fn ending(left: Value, right: Value) -> Text? {
+  [line] = texts(left, right) else return none
+  copy (try line.cut_last_text(" on the right").1)
+}
+
+test "a line names the first differing byte just when one of two buffers is shortened" (seed: u64) {
+  var rng = random.new(seed)
+  size = rng.below([60, 2000][rng.below(2)])
+  shared = List.filled_by(size, _ => u8(rng.below(256)))
+
+  // After the bytes that they share, one ends or the two go different ways.
+  left = shared + List.filled(rng.below(2) * rng.below(60), u8(0x10))
+  right = shared + List.filled(1 + rng.below(60), u8([0x11, 0x20][rng.below(2)]))
+  for (a, b) in [(left, right), (right, left)] {
+    is_shortened = texts(:bytes(a), :bytes(b))[0].contains("...")
+    expect ending(:bytes(a), :bytes(b))
+      == if is_shortened { ", first differing at byte {size.with_commas()}" } else { "" }
+  }
+}
+
+test "no other line names a byte" {
+  (a, b) = (Value.bytes(List.filled(99, u8(1))), Value.bytes(List.filled(99, u8(2))))
+  (left, right) = each(
+    (a, Value.text("a".repeat(200))),
+    (Value.text("a".repeat(200)), Value.text("b".repeat(200))),
+    (a, Value.list([b])),
+    (Value.list([]), Value.list([b])),
+    (Value.unordered([a]), Value.unordered([b])),
+  )
+
+  for lines in [texts(left, right), texts(right, left)] {
+    expect lines is [line] and line.contains("...") and not line.contains("first differing")
+  }
+}
