@@ -163,13 +163,16 @@ is shortened to at most 100, and followed by its whole text's length. A characte
 point, and quotes and brackets count. These two buffers have 60,000 bytes, and differ in one:
 
 ```text
-ram: bytes(00000000000000...00000000000000000000000000000000ab000000000000000000000000000000...000000000) (120,007 characters) on the left, bytes(00000000000000...00000000000000000000000000000000cd000000000000000000000000000000...000000000) (120,007 characters) on the right
+ram: bytes(00000000000000...00000000000000000000000000000000ab000000000000000000000000000000...000000000) (120,007 characters) on the left, bytes(00000000000000...00000000000000000000000000000000cd000000000000000000000000000000...000000000) (120,007 characters) on the right, first differing at byte 30,000
 ```
 
 - What's kept is the first 20 characters, the last 10, and those around the first character at which
   the two sides' texts differ. They may differ again in what's left out after that.
 - Each stretch that's left out becomes `...`, which counts toward the 100. A cut never splits a
   character, but it may fall inside a number, an escape or a byte's two digits.
+- If both values are bytes, and either is shortened, the line ends with the first byte at which they
+  differ, counting from 0. If one is the start of the other, that's the shorter one's length. This
+  doesn't count toward the 100.
 - For an unordered collection, each list of the items that only one side has counts as one value.
 - Places and patterns are never shortened, and no difference is dropped.
 
@@ -260,7 +263,8 @@ you gave none. Reading a pattern, and which names and indexes it matches, are on
   text's own, in order, is only tested.
 - Two long texts that differ still differ once they're shortened side by side, even without their
   lengths.
-- That a printed difference shortens its two values in this way is only tested.
+- That a printed difference shortens its two values in this way, and names the first byte at which
+  two shortened buffers differ, is only tested.
 
 ## What's only tested
 - Runs that differ are never said to agree, even if a side behaves differently in its replays.

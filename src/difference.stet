@@ -132,10 +132,23 @@ Difference is Shown {
       (left, right) = both_shortened("{lefts}", "{rights}")
       "{@place}: only the left has {left}, and only the right has {right}"
     } else {
-      (left, right) = both_shortened(side_text(@left), side_text(@right))
-      "{@place}: {left} on the left, {right} on the right"
+      (whole_left, whole_right) = (side_text(@left), side_text(@right))
+      (left, right) = both_shortened(whole_left, whole_right)
+      line = "{@place}: {left} on the left, {right} on the right"
+      if (left != whole_left or right != whole_right) and @first_differing_byte() is some(at) {
+        "{line}, first differing at byte {at.with_commas()}"
+      } else {
+        line
+      }
     }
   }
+}
+
+// Returns none unless both values are bytes.
+fn Difference.first_differing_byte(self) -> Size? {
+  some(:bytes(left)) = @left else return none
+  some(:bytes(right)) = @right else return none
+  left.common_prefix(right).size
 }
 
 fn both_shortened(left: Str, right: Str) -> (Text, Text) {
