@@ -9,8 +9,9 @@ None.
 3. The order of an unordered field never causes a difference, or changes the report.
 4. The contents of an ignored field never cause a difference.
 5. I'm never told that my runs diverged without being shown values that really differ, and each is
-   the one that its side had at that place.
-6. I'm given the first step at which anything compared differed, with every such field.
+   the one that its side had at that place. The error for too many deep differences carries one too.
+6. I'm given the first step at which anything compared differed, with every such field. If their
+   places pass README.md's limit on depth, I'm given that step in an error.
 7. Each replay that I'm asked for is narrower than the last, so the search ends.
 8. The contents of an ignored field are never put in a recording.
 9. A replay that doesn't repeat what's compared of its side's run is refused.
@@ -24,6 +25,8 @@ None.
     prints means the same when I use it as a pattern.
 16. An older request or recording may be refused as another version's, but is never misread.
 17. Differences always come in the order of their places, and none is dropped.
+18. A search of a chain of up to 100,000 nested records stays under 1 GB, however many of them
+    differ. No state of up to 255 levels is refused for its depth.
 
 ## Other rules
 - A budget has at least two checkpoints and one part.

@@ -70,10 +70,22 @@ can go down to one item's field.
 
 A mark on just one side is a difference, since it's part of the state.
 
-A state's depth has two limits. If the last replay's values are more than 255 levels deep,
-`to_bytes` fails with `TooDeep`. Within one program, the stack is the limit: 100,000 levels work,
-and a million panic. Printing a value, or comparing an unordered one, takes time by the square of
-its depth, which is a second at 10,000 levels and a minute at 100,000.
+### Deep states
+Each difference holds its whole place, so a search has one limit on depth: **the places of the
+differences that are more than 255 levels deep may take 200,000,000 bytes in all, counting 64 bytes
+for each level, plus its name's bytes.** Past that, the search fails with
+`:too_deep_to_list(step, example)`, which has the step at which the runs parted, and one of the
+differences. To see others, watch or set aside a part of the state.
+
+So a chain of records joined by `next` may differ at each of about 2,400 levels, or in 29 fields
+that are 100,000 levels down. Whether it's answered or refused, a search of such a chain stays under
+1 GB. No state of up to 255 levels is refused.
+
+If the last replay's values are more than 255 levels deep, `to_bytes` fails with `TooDeep`, so
+search such a state within one program. There the stack has to hold it: in native code, 100,000
+levels work and a million panic, while JavaScript and Wasm may hold only a thousand or two. Printing
+a value, or comparing an unordered one, takes time by the square of its depth, which is a second at
+10,000 levels and a minute at 100,000.
 
 ### Choosing what's compared
 To look past a harmless difference, or to ask when one field first differed, give the first request
@@ -275,7 +287,8 @@ you gave none. Reading a pattern, and which names and indexes it matches, are on
 - No recording in a search has more parts than its budget.
 - Requests and recordings survive the trip as bytes, and damaged ones are refused.
 - Long runs, large states and large budgets stay within the limits of time and memory in
-  test/cost.stet.
+  test/cost.stet, and deep chains within those in test/deep_chains.stet.
+- A search is refused for its depth just when the rule under "Deep states" says so.
 
 ## What's checked at run time
 `from_bytes` checks a checksum, that each pattern is well formed, and that a recording keeps its

@@ -1,5 +1,6 @@
 // Compares actual values, which is the only way that a divergence is confirmed.
 
+import ./deep { deep_bytes, max_difference_bytes }
 import ./excerpt { shortened }
 import ./members { members_of }
 import ./place { Place, Segment }
@@ -28,14 +29,19 @@ fn are_different(left: read Value?, right: read Value?) -> Bool {
   }
 }
 
+// The differences' places would take too much memory. This is one of those differences.
+pub data TooDeepToList { example: Difference }
+
+type Findings { differences: List<Difference> = [], deep_bytes: Int = 0 }
+
 // Returns the innermost places at which two sets of values differ, in order. The values have to
 // have been cut down by `selection`.
 pub fn differences(
   left: Map<Place, Value>,
   right: Map<Place, Value>,
   selection: Selection = Selection {},
-) -> List<Difference> {
-  var found = List<Difference>()
+) -> List<Difference> fails TooDeepToList {
+  var found = Findings {}
   for place, value in left {
     var at = copy place
     collect(selection, edit at, value, right.get(place), edit found)
@@ -48,8 +54,8 @@ pub fn differences(
     collect(selection, edit at, none, value, edit found)
   }
 
-  found.sort_with((a, b) => a.place.is_before(b.place))
-  found
+  found.differences.sort_with((a, b) => a.place.is_before(b.place))
+  take found.differences
 }
 
 // It leaves `place` as it was. A copy at each level would take memory by the square of the depth.
@@ -59,16 +65,16 @@ fn collect(
   edit place: Place,
   left: read Value?,
   right: read Value?,
-  edit found: List<Difference>,
-) {
+  edit found: Findings,
+) fails TooDeepToList {
   if not selection.watches(place) {
     // A list or record here only leads to watched values, which are shown at their own places.
     // An unordered collection's items have none, so it's shown whole.
     if left is some(:unordered(_)) or right is some(:unordered(_)) {
-      add_if_different(place, left, right, edit found)
+      found.add_if_different(place, left, right)
     }
   } else if not (left is some(a) and right is some(b) and have_members(a, b)) {
-    return add_if_different(place, left, right, edit found)
+    return found.add_if_different(place, left, right)
   }
 
   lefts = if left is some(value) { members_of(value) } else { [] }
@@ -89,15 +95,15 @@ fn collect(
   }
 }
 
-fn add_if_different(
-  place: Place,
-  left: read Value?,
-  right: read Value?,
-  edit found: List<Difference>,
-) {
-  if are_different(left, right) {
-    found.push(Difference { place, left: copy left, right: copy right })
-  }
+fn Findings.add_if_different(edit self, place: Place, left: read Value?, right: read Value?)
+    fails TooDeepToList {
+  if not are_different(left, right) { return }
+
+  difference = Difference { place, left: copy left, right: copy right }
+  @deep_bytes += deep_bytes(place)
+  if @deep_bytes > max_difference_bytes { fail TooDeepToList { example: difference } }
+
+  @differences.push(difference)
 }
 
 fn have_members(a: Value, b: Value) -> Bool {

@@ -1,7 +1,7 @@
 // Narrows a divergence down, by asking both sides for one replay after another.
 
 import ./comparison { Comparison, Stretch, compare, follow_on }
-import ./difference { differences }
+import ./difference { Difference, differences }
 import ./outcome { Outcome, Patterns, Side, confirm }
 import ./pattern { Pattern }
 import ./recorder { Recording }
@@ -18,6 +18,8 @@ pub type SearchError =
   | unconfirmed(Steps)
   | already_done
   | nothing_compared
+  // The runs parted at this step, as the example shows.
+  | too_deep_to_list(step: Size, example: Difference)
 
 SearchError is Shown {
   fn text(self) -> LogLine {
@@ -30,6 +32,8 @@ SearchError is Shown {
         "fingerprints differed in steps {steps.first} to {steps.last}, where no recorded values do"
       :already_done => "the search needs no more replays"
       :nothing_compared => "nothing was compared, as the watch list leaves no value in either run"
+      :too_deep_to_list(step, _) =>
+        "the runs parted at step {step}, where the differences are too many and too deep to list"
     }
   }
 }
@@ -119,7 +123,7 @@ pub fn Search.add(edit self, left: Recording, right: Recording) fails SearchErro
   claim if fails { identical(self, old self) }
 
   // It takes just the replays that were asked for and repeat their runs, the last one included.
-  claim (succeeds or fails :unconfirmed(_))
+  claim (succeeds or fails :unconfirmed(_) or fails :too_deep_to_list(_, _))
     == (old @progress is :replay(asked)
       and is_faithful(left, asked, (old self).steps_for(:left, asked), old @left_print)
       and is_faithful(right, asked, (old self).steps_for(:right, asked), old @right_print))
@@ -200,7 +204,10 @@ fn Search.advance(edit self, left: Recording, right: Recording) fails SearchErro
   if request.wants_values() {
     if differs_outside_focus(request, comparison) { fail :unconfirmed(request.steps) }
 
-    found = differences(left.values, right.values, request.selection)
+    found = differences(left.values, right.values, request.selection) catch e {
+      fail :too_deep_to_list(request.steps.first, e.example)
+    }
+
     divergence =
       confirm(request.steps.first, found, spread, @patterns) else fail :unconfirmed(request.steps)
     @progress = :done(:diverged(divergence))

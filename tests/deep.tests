@@ -1,0 +1,48 @@
+// The limit on how much the places of deep differences may take.
+
+import parted { Outcome, Recorder, Recording, Request, Side, Value }
+import ./searches { parted_at }
+
+// The state is `bottom` inside `depth` records, each with one field that has this name.
+fn record(request: Request, name: Text, depth: Size, bottom: Value) -> Recording {
+  var state = copy bottom, recorder = Recorder.new(request)
+  for _ in 0..depth { state = :record([(copy name, state)]) }
+  recorder.record(7, state)
+  recorder.recording()
+}
+
+// Each of `fields` differs, at a place that has `levels` levels.
+fn search(name: Text, levels: Size, fields: [Text]) -> Outcome {
+  whole = Request.whole_run(first_step: 7)
+  bottoms =
+    Side.all.map(side => Value.record(fields.map(field => (copy field, Value.int(Int(side))))))
+  left = record(whole, name, levels - 1, bottoms[0])
+  right = record(whole, name, levels - 1, bottoms[1])
+  parted.locate(
+    left,
+    right,
+    (side, request) => record(request, name, levels - 1, bottoms[Int(side)]),
+  )
+}
+
+// With its 64 bytes, a level that has one of these names counts as 2,000.
+fn long_names(count: Size) -> List<Text> {
+  List.filled_by(count, at => "{at}".pad_start(1936, 'n'))
+}
+
+test "deep differences' places may take 200 MB, and one byte more fails with a real difference" {
+  var fields = long_names(100)
+  name = copy fields[0]
+  expect parted_at(7, search(name, 1000, fields)).differences.size == 100
+
+  fields[0].add("n")
+  expect search(name, 1000, fields) fails :too_deep_to_list(7, example)
+    and example.place.segments.size == 1000
+    and (example.left, example.right) == (Value.int(0), Value.int(1))
+}
+
+test "places of up to 255 levels never count toward the limit" {
+  fields = long_names(400)
+  expect parted_at(7, search(fields[0], 255, fields)).differences.size == 400
+  expect search(fields[0], 256, fields) fails :too_deep_to_list(7, _)
+}
