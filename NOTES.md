@@ -25,7 +25,7 @@ None.
     prints means the same when I use it as a pattern.
 16. An older request or recording may be refused as another version's, but is never misread.
 17. Differences always come in the order of their places, and none is dropped.
-18. A search of a chain of up to 100,000 nested records stays under 1 GB, however many of them
+18. A search of a chain of up to 100,000 small nested records stays under 1 GB, however many of them
     differ. No state of up to 255 levels is refused for its depth.
 
 ## Other rules

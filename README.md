@@ -164,7 +164,9 @@ Ids such as `u7`, `-3` and `1f` aren't numbers, so `(u1 to u20)` has `u150` but 
 - `found.spread.unresolved` lists large parts that went on differing after the replayed steps, so
   that the difference may have spread further inside them. The same goes for any list, record or
   range that a wave names as a whole, though it may not be listed. A larger budget of parts shows
-  more.
+  more. But if the parts that differ would take over 50 MB, counted as under "Deep states", the
+  spread names the parts around them, which may be those at level 255. The last replay then holds
+  those parts' values.
 - `found.spread.agreed_again()` gives the final steps in which the runs agree, if it died out.
 - `found.spread.left_out` gives any last steps of a shorter run that the spread doesn't cover. Then
   `agreed_again()` is none, since it can't tell. To cover them, record both runs to the same step.

@@ -1,5 +1,6 @@
 // Lines up two recordings, and finds which parts differed between one checkpoint and the next.
 
+import ./deep { deep_bytes, max_part_bytes, shallow_levels }
 import ./outline { Branch, Outline, root }
 import ./recorder { Recording }
 import ./steps { Steps }
@@ -14,7 +15,35 @@ pub fn Stretch.differs(self) -> Bool { not @differing.is_empty() }
 // stretch.
 pub data Comparison { outline: Outline, stretches: List<Stretch> }
 
+// If too many deep parts differ to name them all, each counts toward a shallow one around it.
 pub fn compare(left: Recording, right: Recording) -> Comparison {
+  require left.request == right.request
+
+  shared = shared_outline(left.outline, right.outline)
+  detailed = compare_parts(shared, left, right)
+  if not detailed.has_too_many_deep_parts() { return detailed }
+
+  // The focus's parts are the first, and they stay, so that the next request is no wider.
+  levels = shared.levels()
+  is_kept = List.filled_by(shared.part_count(), part => {
+    levels[part] <= shallow_levels or part < left.request.focus.part_count()
+  })
+
+  compare_parts(shared.only(is_kept), left, right)
+}
+
+fn Comparison.has_too_many_deep_parts(self) -> Bool {
+  var differing = Set<Size>(), bytes = 0
+  for stretch in @stretches { differing.extend(stretch.differing) }
+  for part in differing {
+    bytes += deep_bytes(@outline.place(part))
+    if bytes > max_part_bytes { return true }
+  }
+
+  false
+}
+
+fn compare_parts(outline: Outline, left: Recording, right: Recording) -> Comparison {
   require left.request == right.request
   claim follow_on(result.stretches, left.request.steps.first)
   claim every stretch in result.stretches {
@@ -45,7 +74,6 @@ pub fn compare(left: Recording, right: Recording) -> Comparison {
     equal_lengths_keep_the_same_checkpoints(left.timeline, right.timeline)
   }
 
-  outline = shared_outline(left.outline, right.outline)
   left_homes = homes(left.outline, outline)
   right_homes = homes(right.outline, outline)
   right_prints = Map.of(right.timeline.checkpoints, each => (each.length, each.prints))

@@ -44,6 +44,16 @@ pub fn Outline.place(self, part: Size) -> Place {
   Place { segments }
 }
 
+// Returns how many levels down in the state each part is. A range isn't a level.
+pub fn Outline.levels(self) -> List<Int> {
+  var levels: List<Int> = [0]
+  for branch in @branches {
+    levels.push(levels[branch.parent] + Int(not branch.segment.is_range()))
+  }
+
+  levels
+}
+
 // Returns the children of each part.
 pub fn Outline.children(self) -> List<List<Size>> {
   var children = List.filled(@part_count(), List<Size>())

@@ -1,19 +1,23 @@
-// The limit on how much the places of deep differences may take.
+// The limits on how much deep places may take.
 
-import parted { Outcome, Recorder, Recording, Request, Side, Value }
+import parted { Budget, Outcome, Recorder, Recording, Request, Side, Value }
 import ./searches { parted_at }
 
-// The state is `bottom` inside `depth` records, each with one field that has this name.
+// The state is `bottom` inside `depth` records, in fields that have this name. The outermost also
+// has a list that never differs, which takes up 273 parts of a first recording.
 fn record(request: Request, name: Text, depth: Size, bottom: Value) -> Recording {
   var state = copy bottom, recorder = Recorder.new(request)
-  for _ in 0..depth { state = :record([(copy name, state)]) }
-  recorder.record(7, state)
+  for _ in 1..depth { state = :record([(copy name, state)]) }
+  recorder.record(7, :record([
+    (copy name, state),
+    ("same", :list(List.filled(256, Value.nothing))),
+  ]))
   recorder.recording()
 }
 
 // Each of `fields` differs, at a place that has `levels` levels.
-fn search(name: Text, levels: Size, fields: [Text]) -> Outcome {
-  whole = Request.whole_run(first_step: 7)
+fn search(name: Text, levels: Size, fields: [Text], budget: Budget = Budget {}) -> Outcome {
+  whole = Request.whole_run(budget, first_step: 7)
   bottoms =
     Side.all.map(side => Value.record(fields.map(field => (copy field, Value.int(Int(side))))))
   left = record(whole, name, levels - 1, bottoms[0])
@@ -45,4 +49,23 @@ test "places of up to 255 levels never count toward the limit" {
   fields = long_names(400)
   expect parted_at(7, search(fields[0], 255, fields)).differences.size == 400
   expect search(fields[0], 256, fields) fails :too_deep_to_list(7, _)
+}
+
+// Returns how many places the first wave names, and how deep the first is.
+fn first_wave(count: Size, parts: Size) -> (Int, Int) {
+  fields = long_names(count)
+  found = parted_at(7, search(fields[0], 500, fields, Budget { parts }))
+  expect found.differences.size == count
+  reached = found.spread.waves[0].reached
+  (reached.size, reached[0].segments.size)
+}
+
+test "if the parts that differ would take over 50 MB, the spread names the one at level 255" {
+  expect first_wave(50, 1000) == (50, 500)
+  expect first_wave(51, 1000) == (1, 255)
+}
+
+test "a replay with too many deep parts still names those that it was asked for" {
+  // The first recordings only have room to divide the fields into four ranges.
+  expect first_wave(64, 780) == (4, 500)
 }
