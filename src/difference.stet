@@ -34,6 +34,8 @@ pub data TooDeepToList { example: Difference }
 
 type Findings { differences: List<Difference> = [], deep_bytes: Int = 0 }
 
+fn Findings.is_over_limit(self) -> Bool { @deep_bytes > max_difference_bytes }
+
 // Returns the innermost places at which two sets of values differ, in order. The values have to
 // have been cut down by `selection`.
 pub fn differences(
@@ -54,6 +56,8 @@ pub fn differences(
     collect(selection, edit at, none, value, edit found)
   }
 
+  if found.is_over_limit() { fail TooDeepToList { example: found.differences[0] } }
+
   found.differences.sort_with((a, b) => a.place.is_before(b.place))
   take found.differences
 }
@@ -66,7 +70,7 @@ fn collect(
   left: read Value?,
   right: read Value?,
   edit found: Findings,
-) fails TooDeepToList {
+) {
   if not selection.watches(place) {
     // A list or record here only leads to watched values, which are shown at their own places.
     // An unordered collection's items have none, so it's shown whole.
@@ -95,15 +99,12 @@ fn collect(
   }
 }
 
-fn Findings.add_if_different(edit self, place: Place, left: read Value?, right: read Value?)
-    fails TooDeepToList {
-  if not are_different(left, right) { return }
+// Once it's over the limit it adds no more. To fail here would take more stack at each level.
+fn Findings.add_if_different(edit self, place: Place, left: read Value?, right: read Value?) {
+  if @is_over_limit() or not are_different(left, right) { return }
 
-  difference = Difference { place, left: copy left, right: copy right }
+  @differences.push(Difference { place, left: copy left, right: copy right })
   @deep_bytes += deep_bytes(place)
-  if @deep_bytes > max_difference_bytes { fail TooDeepToList { example: difference } }
-
-  @differences.push(difference)
 }
 
 fn have_members(a: Value, b: Value) -> Bool {
