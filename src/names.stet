@@ -1,5 +1,7 @@
 // The one order of field names, which patterns, parts and reports all go by.
 
+part proofs/names
+
 // Numbers come first, by value and then in byte order. All other names follow, in byte order.
 // Requests and recordings hold ranges of names, so any change here is a new format.
 pub fn precedes(a: Str, b: Str) -> Bool {
@@ -10,6 +12,22 @@ pub fn precedes(a: Str, b: Str) -> Bool {
     (false, false) => a < b
   }
 }
+
+pub proof fn names_are_in_order(a: Str, b: Str) {
+  claim precedes(a, b) == comes_first(a, b)
+
+  if is_numeral(a) and is_numeral(b) { numbers_go_by_value(a, b) }
+}
+
+// README.md's order of names, in terms of numbers of any size.
+pub spec fn comes_first(a: [u8], b: [u8]) -> Bool {
+  if is_numeral(a) != is_numeral(b) { return is_numeral(a) }
+  if is_numeral(a) and value_of(a) != value_of(b) { value_of(a) < value_of(b) } else { a.less(b) }
+}
+
+pub spec fn is_numeral(name: [u8]) -> Bool { name.size > 0 and are_digits(name) }
+
+pub spec fn value_of(number: [u8]) -> Int { value_of_digits(number, 10) }
 
 const digit_bytes = ascii_set_where(c => c.is_digit())
 

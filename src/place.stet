@@ -2,7 +2,7 @@
 
 import bytes { Bytes }
 import json
-import ./names { precedes }
+import ./names { comes_first, is_numeral, names_are_in_order, precedes, value_of }
 
 // The last two are ranges of neighbors, which include both ends.
 pub type Segment =
@@ -27,6 +27,22 @@ pub fn Segment.has_name(self, name: Str) -> Bool {
     :fields(first, last) => not precedes(last, name) and not precedes(name, first)
     :item(_) | :items(_, _) => false
   }
+}
+
+pub proof fn a_range_of_numbers_has_those_between(first: Str, last: Str, name: Str) {
+  spec is_inside = Segment.fields(first, last).has_name(name)
+
+  require is_numeral(first) and is_numeral(last)
+
+  claim if is_inside {
+    is_numeral(name) and value_of(first) <= value_of(name) <= value_of(last)
+  }
+
+  claim if is_numeral(name) and value_of(first) < value_of(name) < value_of(last) { is_inside }
+  claim is_inside == (not comes_first(name, first) and not comes_first(last, name))
+
+  names_are_in_order(name, first)
+  names_are_in_order(last, name)
 }
 
 // With no segments, it's the whole state. This package only puts a range at the end.
