@@ -237,8 +237,8 @@ from the rule for ranges below.
 
 **Patterns**
 - A range of names has just those between its ends, in the order under "The order of names". If its
-  ends are numbers, it has every number whose value is strictly between theirs, no
-  number outside them, and no other name. That patterns and reports go by this rule is only tested.
+  ends are numbers, it has every number whose value is strictly between theirs, no number outside
+  them, and no other name. That patterns and reports go by this rule is only tested.
 - Changing a value that's set aside doesn't change the compared values.
 - Nor does changing one that isn't watched, if the state keeps its shape on the way to the watched
   values. Other changes of shape are only tested, and so is that the patterns leave out nothing more

@@ -29,17 +29,20 @@ pub fn Segment.has_name(self, name: Str) -> Bool {
   }
 }
 
-pub proof fn a_range_of_numbers_has_those_between(first: Str, last: Str, name: Str) {
+pub proof fn a_range_has_the_names_between(first: Str, last: Str, name: Str) {
   spec is_inside = Segment.fields(first, last).has_name(name)
+  spec ends_are_numbers = is_numeral(first) and is_numeral(last)
 
-  require is_numeral(first) and is_numeral(last)
-
-  claim if is_inside {
+  claim is_inside == (not comes_first(name, first) and not comes_first(last, name))
+  claim if ends_are_numbers and is_inside {
     is_numeral(name) and value_of(first) <= value_of(name) <= value_of(last)
   }
 
-  claim if is_numeral(name) and value_of(first) < value_of(name) < value_of(last) { is_inside }
-  claim is_inside == (not comes_first(name, first) and not comes_first(last, name))
+  claim if ends_are_numbers
+      and is_numeral(name)
+      and value_of(first) < value_of(name) < value_of(last) {
+    is_inside
+  }
 
   names_are_in_order(name, first)
   names_are_in_order(last, name)

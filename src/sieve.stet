@@ -53,6 +53,7 @@ pub fn sift(value: Value, sieve: Sieve) -> Value? {
     :list(items) => {
       var kept = List<Value>()
       for index, item in items {
+        // Each loop here keeps what the spec does of the members so far.
         invariant identical(kept, sifted_items(items, index, sieve))
 
         inner = sift(item, sieve.inside(:item(index))) else continue
