@@ -18,6 +18,7 @@ pub data Comparison { outline: Outline, stretches: List<Stretch> }
 // If too many deep parts differ to name them all, each counts toward a shallow one around it.
 pub fn compare(left: Recording, right: Recording) -> Comparison {
   require left.request == right.request
+  claim line_up(result.stretches, left, right)
 
   shared = shared_outline(left.outline, right.outline)
   detailed = compare_parts(shared, left, right)
@@ -45,25 +46,7 @@ fn Comparison.has_too_many_deep_parts(self) -> Bool {
 
 fn compare_parts(outline: Outline, left: Recording, right: Recording) -> Comparison {
   require left.request == right.request
-  claim follow_on(result.stretches, left.request.steps.first)
-  claim every stretch in result.stretches {
-    left.can_check(stretch.steps) and right.can_check(stretch.steps)
-  }
-
-  claim every stretch in result.stretches {
-    left.steps().covers(stretch.steps) and right.steps().covers(stretch.steps)
-  }
-
-  // Runs of equal length are compared to their end, in more than one stretch.
-  claim if left.steps() == right.steps() {
-    result.stretches.last() is some(last)
-      and last.steps.last == left.steps().last
-      and (left.steps().count() == 1 or result.stretches.size >= 2)
-  }
-
-  claim if left.has_prints_of(right) {
-    every stretch in result.stretches { not stretch.differs() }
-  }
+  claim line_up(result.stretches, left, right)
 
   proof checkpoints_split_the_run(left.timeline)
   proof checkpoints_split_the_run(right.timeline)
@@ -125,6 +108,28 @@ fn gathered(prints: [u64], homes_of_parts: [Size], count: Size) -> List<u64> {
   var sums = List.filled(count, u64(0))
   for part, print in prints { sums[homes_of_parts[part]] +%= print }
   sums
+}
+
+// What a comparison's stretches say of two recordings, whichever parts it has.
+spec fn line_up(stretches: [Stretch], left: Recording, right: Recording) -> Bool {
+  are_checkable = every stretch in stretches {
+    left.can_check(stretch.steps) and right.can_check(stretch.steps)
+  }
+
+  are_shared = every stretch in stretches {
+    left.steps().covers(stretch.steps) and right.steps().covers(stretch.steps)
+  }
+
+  // Runs of equal length are compared to their end, in more than one stretch.
+  reach_the_end = stretches.last() is some(last)
+    and last.steps.last == left.steps().last
+    and (left.steps().count() == 1 or stretches.size >= 2)
+
+  follow_on(stretches, left.request.steps.first)
+    and are_checkable
+    and are_shared
+    and (left.steps() != right.steps() or reach_the_end)
+    and (not left.has_prints_of(right) or every stretch in stretches { not stretch.differs() })
 }
 
 // Whether these begin at `start`, and leave no step out.
