@@ -4,29 +4,27 @@
 None.
 
 ## Rules that must always hold
-1. A recording never has more checkpoints than its budget.
-2. Runs of equal length, with the same budget, keep the same checkpoints.
-3. The order of an unordered field never causes a difference, or changes the report.
-4. The contents of an ignored field never cause a difference.
-5. I'm never told that my runs diverged without being shown values that really differ, and each is
+1. A recording never has more checkpoints than its budget, and runs of equal length, with the same
+   budget, keep the same checkpoints.
+2. The order of an unordered field never causes a difference, or changes the report.
+3. The contents of what I ignore, set aside or don't watch never cause a difference, and are never
+   put in a recording.
+4. I'm never told that my runs diverged without being shown values that really differ, and each is
    the one that its side had at that place. The error for too many deep differences carries one too.
-6. I'm given the first step at which anything compared differed, with every such field. If their
-   places pass README.md's limit on depth, I'm given that step in an error.
-7. Each replay that I'm asked for is narrower than the last, so the search ends.
-8. The contents of an ignored field are never put in a recording.
-9. A replay that doesn't repeat what's compared of its side's run is refused.
-10. I'm never told that a difference died out if it came back while both runs went on.
-11. What I set aside or don't watch never causes a difference, and its contents are never put in a
-    recording.
-12. I'm never told that my runs agree without being told which patterns limited the comparison.
-13. No value in a printed difference takes more than 100 characters.
-14. Shortening never changes what a search finds, or the values that my program gets from it.
-15. A range whose ends are numbers covers just the numbers between them, and a range that a report
+5. I'm given the first step at which anything compared differed, with every such field, in the order
+   of their places. If those places pass README.md's limit on depth, I'm given the step in an error,
+   which never happens to a state of up to 255 levels.
+6. Each replay that I'm asked for is narrower than the last, so the search ends.
+7. A replay that doesn't repeat what's compared of its side's run is refused.
+8. I'm never told that a difference died out if it came back while both runs went on.
+9. I'm never told that my runs agree without being told which patterns limited the comparison.
+10. No value in a printed difference takes more than 100 characters. Only the text is shortened: a
+    search compares whole values, and gives them to my program whole.
+11. A range whose ends are numbers covers just the numbers between them, and a range that a report
     prints means the same when I use it as a pattern.
-16. An older request or recording may be refused as another version's, but is never misread.
-17. Differences always come in the order of their places, and none is dropped.
-18. A search of a chain of up to 100,000 small nested records stays under 1 GB, however many of them
-    differ. No state of up to 255 levels is refused for its depth.
+12. An older request or recording may be refused as another version's, but is never misread.
+13. A search of a chain of up to 100,000 small nested records stays under 1 GB, however many of them
+    differ.
 
 ## Other rules
 - A budget has at least two checkpoints and one part.
@@ -58,5 +56,5 @@ None.
 - A watched value that only appears after the shorter run has ended counts as something to compare.
   Its pattern isn't listed as never matched, and the runs agree until one ends.
 - A shortened value keeps the first character at which its text differs from the other side's, so
-  that rule 5 holds of the printed line too. At least 32 characters before that one and 31 after it
+  that rule 4 holds of the printed line too. At least 32 characters before that one and 31 after it
   are kept, where the text has them. `...` never stands for fewer than four characters.
