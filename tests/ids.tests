@@ -27,6 +27,16 @@ test "a range doesn't cover a larger id that starts with the same digit" {
   expect search_states(left, right, Request.with_patterns(watch: [range])) is :agreed(_, _)
 }
 
+test "a range's ends tell two spellings of a number apart" {
+  names: List<Text> = ["007", "7", "08", "009", "9", "10"]
+  states = [0, 1].map(value => Value.record(names.map(name => (copy name, Value.int(value)))))
+  watched = search_states(states[0], states[1], Request.with_patterns(watch: ["(7 to 9)"]))
+  expect places_of(parted_at(3, watched)) == ["7", "08", "009", "9"]
+
+  others = search_states(states[0], states[1], Request.with_patterns(set_aside: ["(7 to 9)"]))
+  expect places_of(parted_at(3, others)) == ["007", "10"]
+}
+
 test "a range from a larger id to a smaller one is backward" {
   expect Request.with_patterns(watch: ["units.(20 to 5)"]) fails :backward_range("units.(20 to 5)")
 }

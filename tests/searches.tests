@@ -2,9 +2,9 @@
 
 import parted { Divergence, Outcome, Recorder, Recording, Request, Side, Value }
 
-fn record(request: Request, length: Size, state_at: fn(Int) -> Value) -> Recording {
+pub fn record(request: Request, length: Size, state_at: fn(Int) -> Value) -> Recording {
   var recorder = Recorder.new(Request.from_bytes(request.to_bytes()))
-  for step in 0..length {
+  for step in request.steps.first..length {
     if recorder.wants(step) { recorder.record(step, state_at(step)) }
   }
 

@@ -30,3 +30,8 @@ test "the items that only one side has are in the byte order of their texts" {
   expect lines_of(found) == ["seen: only the left has [10, 9], and only the right has [6]"]
   expect found.differences[0].unmatched_items() == (numbers([10, 9]), numbers([6]))
 }
+
+test "each extra copy of an item is listed" {
+  expect lines_of(parted_at(3, search_states(seen([1]), seen([1, 1, 1]))))
+    == ["seen: only the left has [], and only the right has [1, 1]"]
+}
