@@ -1,4 +1,4 @@
-import ./src/samples { is_narrower }
+import ./src/testing/place_model { is_narrower }
 
 fn record(wanted: Request, length: Size, state_at: fn(Int) -> Value) -> Recording {
   var taking = Recorder.new(wanted)

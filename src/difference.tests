@@ -1,6 +1,7 @@
 import random
 import ./outline { Outline, root }
-import ./samples { disguised, matches_model, model_same, mutate, random_value }
+import ./testing/random_values { disguised, mutate, random_value }
+import ./testing/value_model { matches_model, model_same }
 
 fn whole_differences(left: Value, right: Value) -> List<Difference> {
   differences(Map.of_pairs([(Place {}, left)]), Map.of_pairs([(Place {}, right)]))

@@ -1,5 +1,6 @@
 import random
-import ./samples { disguised, model_same, random_value }
+import ./testing/random_values { disguised, random_value }
+import ./testing/value_model { model_same }
 
 test "order and ignored contents change neither a value nor its fingerprint" (seed: u64) {
   var rng = random.new(seed)

@@ -1,6 +1,7 @@
 import random
 import ./place { Place }
-import ./samples { model_between, model_precedes, random_name }
+import ./testing/place_model { model_between, model_precedes }
+import ./testing/random_values { random_name }
 
 fn selectors_of(text: Str) -> List<Selector> { copy Pattern.parse(text).selectors }
 

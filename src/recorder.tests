@@ -1,6 +1,6 @@
 import random
 import ./request { Budget }
-import ./samples { disguised, random_value }
+import ./testing/random_values { disguised, random_value }
 
 fn record_all(states: [Value], budget: Budget) -> Recording {
   var recorder = Recorder.new(Request.whole_run(budget))

@@ -1,16 +1,16 @@
 // Compares whole searches with a model that simply looks at every field of every step.
 
 import random
-import ./choices { Choice, random_choice, written }
 import ./envelope
 import ./outcome { Divergence }
 import ./place { Segment }
 import ./recorder { Recorder }
 import ./request { Budget }
-import ./samples {
-  disguised, is_inside, is_narrower, matches_model, matches_model_at, model_same, mutate,
-  random_name, random_value,
-}
+import ./testing/pattern_model { Choice, written }
+import ./testing/place_model { is_inside, is_narrower }
+import ./testing/random_patterns { random_choice }
+import ./testing/random_values { disguised, mutate, random_name, random_value }
+import ./testing/value_model { matches_model, matches_model_at, model_same }
 import ./value { Value }
 
 // The request and the recording both travel as bytes, as they would between machines.

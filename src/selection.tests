@@ -1,6 +1,8 @@
 import random
-import ./choices { random_choice, written }
-import ./samples { model_same, random_value }
+import ./testing/pattern_model { written }
+import ./testing/random_patterns { random_choice }
+import ./testing/random_values { random_value }
+import ./testing/value_model { model_same }
 
 fn sailor(id: Int, mood: Value) -> Value { :record([("id", :int(id)), ("mood", mood)]) }
 

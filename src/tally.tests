@@ -1,5 +1,5 @@
 import random
-import ./samples { random_value }
+import ./testing/random_values { random_value }
 
 fn tally_for(state: Value, budget: Size) -> Tally {
   var outline = Outline {}

@@ -1,4 +1,4 @@
-import ./samples { model_same }
+import ./testing/value_model { model_same }
 
 test "a value prints without its order or what's ignored" {
   value = Value.record([

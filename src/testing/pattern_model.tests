@@ -1,10 +1,9 @@
-// Patterns for the other tests, and a plain model of what they leave to compare.
+// A plain model of what patterns match, and of what they leave to compare.
 
-import random
-import ./pattern { Selector }
-import ./place { Place, Segment }
-import ./samples { model_between }
-import ./value { Value }
+import ../pattern { Selector }
+import ../place { Place, Segment }
+import ../value { Value }
+import ./place_model { model_between }
 
 // The model's patterns are never parsed. The real code is given their texts.
 pub data Choice { watched: List<List<Selector>> = [], set_aside: List<List<Selector>> = [] }
@@ -27,12 +26,12 @@ pub fn written(patterns: [List<Selector>]) -> List<Text> {
 }
 
 // The way to a value. An unordered collection's item has no segment.
-type Way = List<Segment?>
+pub type Way = List<Segment?>
 
 fn then(way: Way, segment: Segment?) -> Way { way + [segment] }
 
 // Lists the way to every value that isn't ignored, or inside one that is.
-fn ways_in(value: Value, way: Way) -> List<Way> {
+pub fn ways_in(value: Value, way: Way) -> List<Way> {
   inner: List<List<Way>> = match value {
     :ignored(_) => return []
     :list(items) => List.filled_by(items.size, i => ways_in(items[i], then(way, :item(i))))
@@ -42,28 +41,6 @@ fn ways_in(value: Value, way: Way) -> List<Way> {
   }
 
   inner.flatten() + [way]
-}
-
-// Draws patterns near the states' own places, so that most of them match something.
-pub fn random_choice(edit rng: random.Rng, states: [Value]) -> Choice {
-  (watch_count, aside_count) = (rng.below(5), rng.below(3))
-  Choice {
-    watched: List.filled_by(watch_count, _ => random_pattern(edit rng, states)),
-    set_aside: List.filled_by(aside_count, _ => random_pattern(edit rng, states)),
-  }
-}
-
-fn random_pattern(edit rng: random.Rng, states: [Value]) -> List<Selector> {
-  ways = ways_in(states[rng.below(states.size)], [])
-  way = rng.choice(ways) else return []
-  way.map(segment => match (segment, rng.below(8)) {
-    (_, 0) => Selector.segment(if rng.below(2) == 0 { :item(0) } else { :field("a") })
-    (some(only), 1 | 2) => Selector.segment(only)
-    (some(:item(index)), 3) => Selector.segment(:items(index / 2, index + rng.below(2)))
-    (some(:field(name)), 3) => Selector.segment(:fields(name.first_bytes(1), name))
-    (some(:field(_)), _) => Selector.any_field
-    else => Selector.any_item
-  })
 }
 
 fn covers(selectors: [Selector], way: Way) -> Bool {
