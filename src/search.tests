@@ -1,16 +1,18 @@
-// Compares whole searches with a model that simply looks at every field of every step.
+// Compares whole searches of drawn runs with the model in testing/search_model.tests.
 
 import random
 import ./envelope
-import ./outcome { Divergence }
-import ./place { Segment }
 import ./recorder { Recorder }
 import ./request { Budget }
 import ./testing/pattern_model { Choice, written }
 import ./testing/place_model { is_inside, is_narrower }
 import ./testing/random_patterns { random_choice }
-import ./testing/random_values { disguised, mutate, random_name, random_value }
-import ./testing/value_model { matches_model, matches_model_at, model_same }
+import ./testing/random_runs {
+  crowded_run, noisy_runs, random_budget, random_runs, runs_with_ids, unequal_runs, wide_state,
+}
+import ./testing/random_values { disguised, mutate }
+import ./testing/search_model { check_outcome, check_waves, compared_nodes, model_onsets }
+import ./testing/value_model { matches_model_at }
 import ./value { Value }
 
 // The request and the recording both travel as bytes, as they would between machines.
@@ -44,40 +46,6 @@ fn outcome_with_replays(
       }
       :done(outcome) => return outcome
     }
-  }
-}
-
-// Makes two runs whose states change shape as they go, and now and then differ.
-fn random_runs(edit rng: random.Rng) -> (List<Value>, List<Value>) {
-  var lefts = List<Value>(), rights = List<Value>()
-  var state = Value.record([
-    ("long", :list(List.filled_by(20, _ => random_value(edit rng, 1)))),
-    ("wide", :record(List.filled_by(20, i => ("f{i * 3}", random_value(edit rng, 1))))),
-  ])
-
-  for _ in 0..1 + rng.below(30) {
-    mutate(edit state, edit rng)
-    var other = disguised(state, edit rng)
-    if rng.below(10) == 0 {
-      for _ in 0..1 + rng.below(3) { mutate(edit other, edit rng) }
-    }
-
-    lefts.push(state)
-    rights.push(other)
-  }
-
-  (lefts, rights)
-}
-
-// Makes such runs, and ends one of them early.
-fn unequal_runs(edit rng: random.Rng) -> (List<Value>, List<Value>) {
-  (lefts, rights) = random_runs(edit rng)
-  length = 1 + rng.below(lefts.size)
-  extra = List.filled_by(1 + rng.below(20), _ => random_value(edit rng, 1))
-  if rng.below(2) == 0 {
-    (copy lefts[..length], rights + extra)
-  } else {
-    (lefts + extra, copy rights[..length])
   }
 }
 
@@ -162,72 +130,6 @@ test "whichever request a search starts from, its outcome is true of the whole s
   }
 }
 
-fn random_budget(edit rng: random.Rng) -> Budget {
-  Budget { checkpoints: 2 + rng.below(10), parts: 1 + rng.below(60) }
-}
-
-fn check_outcome(outcome: Outcome, start: Size, lefts: [Value], rights: [Value]) {
-  length = min(lefts.size, rights.size)
-  for at, left in lefts[..length] {
-    if model_same(left, rights[at]) { continue }
-
-    :diverged(divergence) = outcome else panic("the divergence was missed")
-    expect divergence.step == start + at
-    expect matches_model(divergence.differences, left, rights[at])
-    return
-  }
-
-  shared = Steps { first: start, last: start + length - 1 }
-  if lefts.size == rights.size {
-    expect outcome == :agreed(shared, Patterns {})
-  } else {
-    expect outcome
-      == :ended_early(if lefts.size == length { :left } else { :right }, shared, Patterns {})
-  }
-}
-
-// Lists every node of a value. A list or a record stands for itself, without its contents.
-fn flatten(value: Value, at: List<Segment>, edit nodes: Map<List<Segment>, Value>) {
-  match value {
-    :ignored(_) => {}
-    :list(items) => {
-      nodes[at] = :list([])
-      for i, item in items { flatten(item, at + [Segment.item(i)], edit nodes) }
-    }
-    :record(fields) => {
-      nodes[at] = :record([])
-      for (name, field) in fields { flatten(field, at + [Segment.field(name)], edit nodes) }
-    }
-    else => nodes[at] = value
-  }
-}
-
-// Leaves out the lists and records that are only around something watched.
-fn compared_nodes(state: Value, choice: Choice) -> Map<List<Segment>, Value> {
-  var nodes = Map<List<Segment>, Value>()
-  flatten(state, [], edit nodes)
-  nodes.retain((node, value) => choice.watches(node) or value is :unordered(_))
-  nodes
-}
-
-// Returns the step at which each node first differs, in states that `choice` has marked.
-fn model_onsets(
-  lefts: [Value],
-  rights: [Value],
-  choice: Choice = Choice {},
-) -> Map<List<Segment>, Int> {
-  var onsets = Map<List<Segment>, Int>()
-  for step, left in lefts {
-    (xs, ys) = (compared_nodes(left, choice), compared_nodes(rights[step], choice))
-    for node in xs.keys() + ys.keys() {
-      is_same = xs.get(node) is some(x) and ys.get(node) is some(y) and model_same(x, y)
-      if not is_same and not onsets.has(node) { onsets[node] = step }
-    }
-  }
-
-  onsets
-}
-
 test "each wave is where something first differed, and the spread leaves nothing out" (seed: u64) {
   check_spread(seed, random_runs)
 }
@@ -248,73 +150,8 @@ fn check_spread(seed: u64, make_runs: fn(edit random.Rng) -> (List<Value>, List<
   check_waves(divergence, budget, lefts, rights, Choice {})
 }
 
-fn check_waves(
-  divergence: Divergence,
-  budget: Budget,
-  lefts: [Value],
-  rights: [Value],
-  choice: Choice,
-) {
-  end = divergence.spread.compared_until
-  is_equal_length = lefts.size == rights.size
-  expect divergence.step <= end < min(lefts.size, rights.size)
-  if is_equal_length { expect end == lefts.size - 1 }
-
-  last_shared = min(lefts.size, rights.size) - 1
-  expect divergence.spread.left_out
-    == if end < last_shared { Steps { first: end + 1, last: last_shared } } else { none }
-
-  onsets = model_onsets(lefts[..end + 1], rights, choice)
-  waves = divergence.spread.waves
-
-  expect waves[0].steps == Steps { first: divergence.step, last: divergence.step }
-  for at, wave in waves {
-    expect at == 0 or waves[at - 1].steps.last < wave.steps.first
-    for place in wave.reached {
-      expect onsets.any((node, step) => wave.steps.has(step) and is_inside(node, place))
-    }
-  }
-
-  for node, step in onsets {
-    in_waves = waves.filter(wave => wave.steps.first <= step).flat_map(wave => wave.reached)
-    unresolved = divergence.spread.unresolved.filter(part => part.steps.has(step))
-    expect (in_waves + unresolved.map(part => part.place)).any(place => is_inside(node, place))
-  }
-
-  healed = divergence.spread.agreed_again()
-
-  // With a smaller budget, the last step may share its checkpoint with earlier ones.
-  if is_equal_length and budget.checkpoints >= 5 and model_same(lefts[end], rights[end]) {
-    expect healed is not none
-  }
-
-  // A difference that died out never comes back, for as long as both runs go on.
-  if healed is some(steps) {
-    expect steps.last < min(lefts.size, rights.size)
-    for step in steps.first..min(lefts.size, rights.size) {
-      expect model_same(lefts[step], rights[step])
-    }
-  }
-}
-
 fn request_for(choice: Choice, budget: Budget) -> Request {
   Request.with_patterns(written(choice.watched), written(choice.set_aside), budget)
-}
-
-// Makes runs that differ often, so that some of the differences are in what's watched.
-fn noisy_runs(edit rng: random.Rng) -> (List<Value>, List<Value>) {
-  var state = Value.list(List.filled_by(3, _ => random_value(edit rng, 3)))
-  var lefts = List<Value>(), rights = List<Value>()
-  for _ in 0..20 {
-    if rng.below(4) == 0 { mutate(edit state, edit rng) }
-    var other = disguised(state, edit rng)
-    if rng.below(3) == 0 { mutate(edit other, edit rng) }
-    lefts.push(state)
-    rights.push(other)
-  }
-
-  if rng.below(2) == 0 { lefts.truncate(1 + rng.below(20)) }
-  if rng.below(2) == 0 { (lefts, rights) } else { (rights, lefts) }
 }
 
 test "a search with patterns has the model's step, fields, spread and lists" (seed: u64) {
@@ -351,18 +188,6 @@ test "a search with patterns has the model's step, fields, spread and lists" (se
   check_waves(divergence, budget, xs, ys, choice)
 }
 
-// Makes runs of one wide record, whose fields each go wrong at a step of their own, or never do.
-fn runs_with_ids(edit rng: random.Rng) -> (List<Value>, List<Value>) {
-  names = Set.of(List.filled_by(60, _ => random_name(edit rng))).keys()
-  onsets = names.map(name => (copy name, rng.below(100)))
-  lefts = List.filled(12, Value.record(names.map(name => (copy name, Value.bool(false)))))
-  rights = List.filled_by(12, step => {
-    Value.record(onsets.map(((name, onset)) => (copy name, Value.bool(step >= onset))))
-  })
-
-  (lefts, rights)
-}
-
 test "whatever the names, a place in a report means the same as a pattern" (seed: u64) {
   var rng = random.new(seed)
   budget = random_budget(edit rng)
@@ -388,30 +213,12 @@ test "two unrelated states give every difference, in the order of their places" 
   check_outcome(outcome_of(whole, lefts, rights), 0, lefts, rights)
 }
 
-// It has enough members to be divided into ranges, and any two share only some of their names.
-fn wide_state(edit rng: random.Rng) -> Value {
-  names = Set.of(List.filled_by(30, _ => random_name(edit rng))).keys()
-  :list([
-    :record(names.map(name => (copy name, random_value(edit rng, 2)))),
-    :list(List.filled_by(rng.below(40), _ => random_value(edit rng, 2))),
-    random_value(edit rng, 2),
-  ])
-}
-
 test "reordering what's unordered never changes a report" (seed: u64) {
   var rng = random.new(seed)
   whole = Request.whole_run(random_budget(edit rng))
   (lefts, rights) = (crowded_run(edit rng), crowded_run(edit rng))
   reordered = [lefts, rights].map(run => run.map(state => disguised(state, edit rng)))
   expect "{outcome_of(whole, reordered[0], reordered[1])}" == "{outcome_of(whole, lefts, rights)}"
-}
-
-// Any two of these runs have collections in which each has several items that the other lacks.
-fn crowded_run(edit rng: random.Rng) -> List<Value> {
-  List.filled_by(3, _ => Value.record([
-    ("crowd", :unordered(List.filled_by(rng.below(12), _ => random_value(edit rng, 2)))),
-    ("other", random_value(edit rng, 3)),
-  ]))
 }
 
 test "setting a value aside gives the report that marking it on both sides does" (seed: u64) {
