@@ -1,7 +1,9 @@
 // Checks that a search's time and memory don't grow with the square of a run, a state or a budget.
 
-import parted { Budget, Recorder, Recording, Request, Value }
+import parted { Budget, Request, Value }
 import tasks
+import /src/testing/limited { run_cases }
+import /src/testing/unchecked { search_runs }
 
 // Each search here needs only a small share of this time, and of this memory.
 const limits = tasks.Limits { cpu: :total(10s), memory: 1 << 30 }
@@ -56,34 +58,14 @@ fn Case.difference_count(self) -> Int {
 }
 
 // The right side is off from halfway through its run.
-fn Case.record(self, is_right: Bool, request: Request) -> Recording {
-  var recorder = Recorder.new(request)
-  for step in request.steps.first..min(@length, request.steps.last + 1) {
-    recorder.record(step, @state(is_right and step >= @length / 2))
-  }
-
-  recorder.recording()
-}
-
 fn Case.is_solved(self) -> Bool {
-  whole = @first_request()
-  outcome = parted.locate(@record(false, whole), @record(true, whole), (side, request) => {
-    @record(side is :right, request)
+  outcome = search_runs(@first_request(), @length, (side, step) => {
+    @state(side is :right and step >= @length / 2)
   })
 
   outcome is :diverged(found)
     and found.step == @length / 2
     and found.differences.size == @difference_count()
-}
-
-fn Case.passes(self) -> Bool {
-  is_solved = tasks.isolated(limits: limits, () => @is_solved()) catch tasks.StopReport(report) {
-    Console.print("{self}: {report}")
-    return false
-  }
-
-  if not is_solved { Console.print("{self}: wrong outcome") }
-  is_solved
 }
 
 fn main() -> u8 {
@@ -103,5 +85,5 @@ fn main() -> u8 {
 
   cases.push(Case { shape: :chain, size: 100_000, budget: Budget {} })
   cases += cases.map(case => Case { ..case, has_patterns: true })
-  if cases.count(case => not case.passes()) == 0 { 0 } else { 1 }
+  run_cases(cases, limits, case => case.is_solved())
 }

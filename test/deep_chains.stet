@@ -1,7 +1,9 @@
 // Checks that a search of a deep chain of records stays under 1 GB, however many of them differ.
 
-import parted { Budget, Outcome, Recorder, Recording, Request, Side, Value }
+import parted { Budget, Request, Side, Value }
 import tasks
+import /src/testing/limited { run_cases }
+import /src/testing/unchecked { search_runs }
 
 const limits = tasks.Limits { cpu: :total(30s), memory: 1_000_000_000 }
 
@@ -17,43 +19,23 @@ data Case {
   budget: Budget = Budget {},
 }
 
-fn Case.record(self, side: Side, request: Request) -> Recording {
-  var recorder = Recorder.new(request)
-  for step in 0..4 {
-    if not recorder.wants(step) { continue }
-
-    var link = Value.nothing
-    for at in 0..@size {
-      is_off = side is :right and step >= 2 and (at < @differing or (@does_spread and step == 3))
-      link = :record([("value", :int(Int(is_off))), (copy @next, link)])
-    }
-
-    recorder.record(step, link)
+fn Case.state(self, side: Side, step: Int) -> Value {
+  var link = Value.nothing
+  for at in 0..@size {
+    is_off = side is :right and step >= 2 and (at < @differing or (@does_spread and step == 3))
+    link = :record([("value", :int(Int(is_off))), (copy @next, link)])
   }
 
-  recorder.recording()
-}
-
-fn Case.search(self) -> Outcome {
-  whole = Request.whole_run(@budget)
-  parted.locate(@record(:left, whole), @record(:right, whole), (side, request) => {
-    @record(side, request)
-  })
+  link
 }
 
 fn Case.is_solved(self) -> Bool {
-  outcome = @search() catch e { return @may_fail and "{e}".contains("parted at step 2,") }
-  outcome is :diverged(found) and found.step == 2 and found.differences.size == @differing
-}
-
-fn Case.passes(self) -> Bool {
-  is_solved = tasks.isolated(limits: limits, () => @is_solved()) catch tasks.StopReport(report) {
-    Console.print("{self}: {report}")
-    return false
+  whole = Request.whole_run(@budget)
+  outcome = search_runs(whole, 4, (side, step) => @state(side, step)) catch e {
+    return @may_fail and "{e}".contains("parted at step 2,")
   }
 
-  if not is_solved { Console.print("{self}: wrong outcome") }
-  is_solved
+  outcome is :diverged(found) and found.step == 2 and found.differences.size == @differing
 }
 
 fn main() -> u8 {
@@ -74,5 +56,5 @@ fn main() -> u8 {
 
   // With enough parts, each level has a place in the spread and in the last replay too.
   cases += cases.map(case => Case { ..case, budget: Budget { parts: 400_000 } })
-  if cases.count(case => not case.passes()) == 0 { 0 } else { 1 }
+  run_cases(cases, limits, case => case.is_solved())
 }

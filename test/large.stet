@@ -1,19 +1,15 @@
 // Searches a very long run and two very large states, with the default budget.
 
-import parted { Recorder, Recording, Request, Side, Value }
+import parted { Recording, Request, Value }
+import /src/testing/unchecked { record, search_with }
 
 data Unexpected { what: Text }
 
 // The default budget's fingerprints take half a megabyte.
 const max_recording_size = 600_000
 
-fn record(request: Request, length: Size, state_at: fn(Int) -> Value) -> Recording {
-  var recorder = Recorder.new(request)
-  for step in request.steps.first..min(length, request.steps.last + 1) {
-    recorder.record(step, state_at(step))
-  }
-
-  sent = recorder.recording().to_bytes()
+fn sent_as_bytes(recording: Recording) -> Recording {
+  sent = recording.to_bytes()
   if sent.size > max_recording_size { fail Unexpected { what: "{sent.size} bytes" } }
 
   Recording.from_bytes(sent)
@@ -22,13 +18,12 @@ fn record(request: Request, length: Size, state_at: fn(Int) -> Value) -> Recordi
 // From `bad_step` on, the right side's state is off at `place`.
 fn check_search(length: Size, bad_step: Size, place: Str, state_at: fn(Int, Bool) -> Value) {
   whole = Request.whole_run()
-  left = record(whole, length, step => state_at(step, false))
-  right = record(whole, length, step => state_at(step, step >= bad_step))
-
   var replays = 0
-  outcome = parted.locate(left, right, (side, request) => {
-    if side is :left { replays += 1 }
-    record(request, length, step => state_at(step, side is :right and step >= bad_step))
+  outcome = search_with(whole, (side, request) => {
+    if side is :left and request != whole { replays += 1 }
+    sent_as_bytes(
+      record(request, length, step => state_at(step, side is :right and step >= bad_step))
+    )
   })
 
   is_found = outcome is :diverged(found)

@@ -1,12 +1,12 @@
 // Prints the difference between two very large buffers, which is one byte deep inside them.
 
-import parted { Recorder, Recording, Request, Side }
+import parted { Request, Side, Value }
+import /src/testing/unchecked { search_runs }
 
-fn record(side: Side, request: Request) -> Recording {
-  var ram = List.filled(50_000_000, u8(0)), recorder = Recorder.new(request)
+fn state(side: Side) -> Value {
+  var ram = List.filled(50_000_000, u8(0))
   ram[40_000_000] = if side is :left { 0xab } else { 0xcd }
-  recorder.record(0, :record([("ram", :bytes(ram))]))
-  recorder.recording()
+  :record([("ram", :bytes(ram))])
 }
 
 fn printed(byte: Str) -> Text {
@@ -15,8 +15,7 @@ fn printed(byte: Str) -> Text {
 }
 
 fn main() -> u8 {
-  whole = Request.whole_run()
-  report = "{parted.locate(record(:left, whole), record(:right, whole), record)}"
+  report = "{search_runs(Request.whole_run(), 1, (side, _) => state(side))}"
   line = "  ram: {printed("ab")} on the left, {printed("cd")} on the right"
     + ", first differing at byte 40,000,000"
   if report.lines().has(line) { return 0 }

@@ -1,23 +1,15 @@
 // Searches a list of a million items that all differ, and checks that they come in order.
 
-import parted { Recorder, Recording, Request, Side, Value }
+import parted { Request, Value }
+import /src/testing/unchecked { search_runs }
 
 const size = 1_000_000
 
-fn record(side: Side, request: Request) -> Recording {
-  var recorder = Recorder.new(request)
-  for step in 0..10 {
-    if not recorder.wants(step) { continue }
-
-    recorder.record(step, :list(List.filled(size, Value.int(Int(side is :right and step >= 3)))))
-  }
-
-  recorder.recording()
-}
-
 fn main() -> u8 {
-  whole = Request.whole_run()
-  outcome = parted.locate(record(:left, whole), record(:right, whole), record)
+  outcome = search_runs(Request.whole_run(), 10, (side, step) => {
+    :list(List.filled(size, Value.int(Int(side is :right and step >= 3))))
+  })
+
   is_in_order = outcome is :diverged(found)
     and found.step == 3
     and found.differences.map(each => "{each.place}") == List.filled_by(size, at => "[{at}]")

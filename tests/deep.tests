@@ -1,32 +1,23 @@
 // The limits on how much deep places may take.
 
-import parted { Budget, Outcome, Recorder, Recording, Request, Side, Value }
+import parted { Budget, Outcome, Request, Value }
 import ./searches { parted_at }
+import /src/testing/unchecked
 
-// The state is `bottom` inside `depth` records, in fields that have this name. The outermost also
-// has a list that never differs, which takes up 273 parts of a first recording.
-fn record(request: Request, name: Text, depth: Size, bottom: Value) -> Recording {
-  var state = copy bottom, recorder = Recorder.new(request)
+// Returns `bottom` inside `depth` records, in fields that have this name. The outermost also has a
+// list that never differs, which takes up 273 parts of a first recording.
+fn nested(name: Text, depth: Size, take bottom: Value) -> Value {
+  var state = bottom
   for _ in 1..depth { state = :record([(copy name, state)]) }
-  recorder.record(7, :record([
-    (copy name, state),
-    ("same", :list(List.filled(256, Value.nothing))),
-  ]))
-  recorder.recording()
+  :record([(copy name, state), ("same", :list(List.filled(256, Value.nothing)))])
 }
 
-// Each of `fields` differs, at a place that has `levels` levels.
+// The runs have just step 7. Each of `fields` differs, at a place that has `levels` levels, which
+// may be too deep to be sent as bytes.
 fn search(name: Text, levels: Size, fields: [Text], budget: Budget = Budget {}) -> Outcome {
-  whole = Request.whole_run(budget, first_step: 7)
-  bottoms =
-    Side.all.map(side => Value.record(fields.map(field => (copy field, Value.int(Int(side))))))
-  left = record(whole, name, levels - 1, bottoms[0])
-  right = record(whole, name, levels - 1, bottoms[1])
-  parted.locate(
-    left,
-    right,
-    (side, request) => record(request, name, levels - 1, bottoms[Int(side)]),
-  )
+  unchecked.search_runs(Request.whole_run(budget, first_step: 7), 8, (side, _) => {
+    nested(name, levels - 1, :record(fields.map(field => (copy field, Value.int(Int(side))))))
+  })
 }
 
 // With its 64 bytes, a level that has one of these names counts as 2,000.
