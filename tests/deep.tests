@@ -1,7 +1,7 @@
 // The limits on how much deep places may take.
 
 import parted { Budget, Outcome, Request, Value }
-import ./searches { parted_at }
+import /src/testing/searches { parted_at }
 import /src/testing/unchecked
 
 // Returns `bottom` inside `depth` records, in fields that have this name. The outermost also has a

@@ -2,7 +2,7 @@
 
 import parted { Budget, Recording, Request, Search, Side, Value }
 import xxh
-import ./searches { record }
+import /src/testing/searches { record }
 
 fn fleet(side: Side, step: Int) -> Value {
   boats = List.filled_by(20, id => {

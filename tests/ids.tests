@@ -2,7 +2,7 @@
 
 import codec
 import parted { Recording, Request, Side, Value }
-import ./searches { lines_of, parted_at, places_of, search_runs, search_states }
+import /src/testing/searches { lines_of, parted_at, places_of, search_runs, search_states }
 
 // Each unit is 0, unless it's one of `changed`.
 fn units(count: Size, changed: [Int]) -> Value {
@@ -45,13 +45,13 @@ test "a range of ids that a report prints can be watched" {
   set_time_limit(120s)
   (same, early, late) = (units(2000, []), units(2000, [7]), units(2000, [7, 150]))
   states = [same, early, late]
-  found =
-    parted_at(3, search_runs(Request.whole_run(), 800, (side, step) => states[stage(side, step)]))
+  whole = search_runs(Request.whole_run(), (800, 800), (side, step) => states[stage(side, step)])
+  found = parted_at(3, whole)
   wave = found.spread.waves.first_where(wave => wave.steps.has(700)) else panic("no wave")
   expect wave.reached.map(place => "{place}") == ["units.(144 to 159)"]
 
   watching = Request.with_patterns(watch: ["{wave.reached[0]}"])
-  outcome = search_runs(watching, 800, (side, step) => states[stage(side, step)])
+  outcome = search_runs(watching, (800, 800), (side, step) => states[stage(side, step)])
   expect places_of(parted_at(700, outcome)) == ["units.150"]
 }
 

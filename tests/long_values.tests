@@ -1,33 +1,25 @@
 // How whole searches print long values, as a user sees them.
 
-import parted { Difference, Outcome, Recorder, Recording, Request, Value }
+import parted { Difference, Outcome, Request, Value }
+import /src/testing/searches { parted_at, search_runs }
 
-// The state is an empty record before step 3, and has these fields from then on.
-fn record(request: Request, fields: [(Text, Value)]) -> Recording {
-  var recorder = Recorder.new(request)
-  for step in 0..10 {
-    recorder.record(step, :record(if step < 3 { [] } else { fields }))
-  }
-
-  recorder.recording()
-}
-
-fn search(first: Request, lefts: [(Text, Value)], rights: [(Text, Value)]) -> Outcome {
-  parted.locate(record(first, lefts), record(first, rights), (side, request) => {
-    record(request, if side is :left { lefts } else { rights })
+// Each state is an empty record before step 3, and has these fields from then on.
+fn search_fields(first: Request, lefts: [(Text, Value)], rights: [(Text, Value)]) -> Outcome {
+  search_runs(first, (10, 10), (side, step) => {
+    :record(if step < 3 { [] } else if side is :left { lefts } else { rights })
   })
 }
 
 // Also expects that the report has the same line as the difference has alone.
-fn only_difference(outcome: Outcome) -> Difference {
-  :diverged(found) = outcome else panic("no divergence was found")
-  [only] = found.differences else panic("there isn't just one difference")
+fn difference_between(lefts: [(Text, Value)], rights: [(Text, Value)]) -> Difference {
+  outcome = search_fields(Request.whole_run(), lefts, rights)
+  [only] = parted_at(3, outcome).differences else panic("there isn't just one difference")
   expect "{outcome}".starts_with("The runs parted at step 3:\n  {only}\nHow it spread:")
   only
 }
 
 fn difference_in(name: Text, left: Value, right: Value) -> Difference {
-  only_difference(search(Request.whole_run(), [(name, left)], [(name, right)]))
+  difference_between([(name, left)], [(name, right)])
 }
 
 fn numbers(first: Int, count: Size) -> List<Value> {
@@ -44,7 +36,7 @@ test "a value of 100 characters is whole, and one of 101 is shortened" {
 
 test "a buffer that one side lacks is shortened, and the difference still has all of it" {
   ram = Value.bytes(List.filled(60_000, u8(0x61)))
-  difference = only_difference(search(Request.whole_run(), [], [("ram", ram)]))
+  difference = difference_between([], [("ram", ram)])
   kept = "bytes({"61".repeat(40)}6...161616161)"
   expect "{difference}" == "ram: missing on the left, {kept} (120,007 characters) on the right"
   expect difference.right is some(whole) and whole == ram and "{whole}".char_count() == 120_007
@@ -78,7 +70,8 @@ test "each list of unmatched items counts as one value" {
 
 test "places and patterns are never shortened" {
   name = "n".repeat(150)
-  outcome = search(Request.with_patterns(watch: [name]), [(name, :int(1))], [(name, :int(2))])
+  outcome =
+    search_fields(Request.with_patterns(watch: [name]), [(name, :int(1))], [(name, :int(2))])
   expect "{outcome}" == """
     The runs parted at step 3:
       {name}: 1 on the left, 2 on the right

@@ -1,7 +1,7 @@
 // The order in which a search gives its differences.
 
 import parted { Request, Value }
-import ./searches { parted_at, places_of, search_states }
+import /src/testing/searches { parted_at, places_of, search_states }
 
 fn fields(names: [Text], value: Int) -> Value {
   :record(names.map(name => (copy name, Value.int(value))))

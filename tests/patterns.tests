@@ -1,37 +1,14 @@
 // Whole searches whose requests have patterns, as a user makes them.
 
-import parted { Budget, Outcome, Patterns, Recorder, Recording, Request, Search, Side, Value }
-
-// Also expects that the bytes give no secret away, and read back the same.
-fn record(request: Request, states: [Value]) -> Recording {
-  var recorder = Recorder.new(Request.from_bytes(request.to_bytes()))
-  for step, state in states { recorder.record(step, state) }
-
-  sent = recorder.recording().to_bytes()
-  received = Recording.from_bytes(sent)
-  expect not sent.contains("secret")
-  expect received == recorder.recording() and received.request == request
-  received
-}
+import parted { Budget, Outcome, Patterns, Request, Search, Side, Value }
+import /src/testing/searches { lines_of, parted_at, record_list, search_lists, search_with }
 
 fn run(side: Side, state_at: fn(Side, Int) -> Value) -> List<Value> {
   List.filled_by(100, step => state_at(side, step))
 }
 
-fn search_runs(first: Request, lefts: [Value], rights: [Value]) -> Outcome {
-  parted.locate(record(first, lefts), record(first, rights), (side, request) => {
-    record(request, if side is :left { lefts } else { rights })
-  })
-}
-
 fn search(first: Request, state_at: fn(Side, Int) -> Value) -> Outcome {
-  search_runs(first, run(:left, state_at), run(:right, state_at))
-}
-
-// Returns the step at which the runs parted, and the differences.
-fn parting(outcome: Outcome) -> (Int, List<Text>) {
-  :diverged(found) = outcome else panic("no divergence was found")
-  (found.step, found.differences.map(difference => "{difference}"))
+  search_lists(first, run(:left, state_at), run(:right, state_at))
 }
 
 // This is 0, until it becomes 1 on the right alone.
@@ -68,10 +45,11 @@ test "what's set aside causes no difference" {
 // Each replay has a clock of its own, and the right side takes this much damage in it.
 fn search_restless_game(first: Request, damage: Int) -> Outcome {
   var clock = 5000
-  (left, right) = (record(first, run(:left, game)), record(first, run(:right, game)))
-  parted.locate(left, right, (side, request) => {
+  search_with(first, (side, request) => {
+    if request == first { return record_list(request, run(side, game)) }
+
     clock += 1
-    record(request, List.filled_by(100, step => game_with(side, step, clock, damage)))
+    record_list(request, List.filled_by(100, step => game_with(side, step, clock, damage)))
   })
 }
 
@@ -88,7 +66,7 @@ test "runs that agree say what was set aside, whatever their lengths" {
   )
   line = `Set aside: units, "clock", score, units`
   expect "{search(request, game)}" == "The runs agree in steps 0 to 99.\n{line}"
-  expect "{search_runs(request, run(:left, game), run(:right, game)[..45])}"
+  expect "{search_lists(request, run(:left, game), run(:right, game)[..45])}"
     == "The runs agree in steps 0 to 44, and then the right one ends.\n{line}"
   expect search(Request.with_patterns(set_aside: ["(state)"]), game) is :agreed(_, patterns)
     and patterns == Patterns { set_aside: ["(state)"] }
@@ -135,7 +113,7 @@ test "one step of one run is enough for a match, even after the other has ended"
   var longer = run(:left, game)
   longer[77] = :record([("bonus", :nothing)])
   (lefts, rights) = each((longer[..], longer[..50]), (longer[..50], longer[..]))
-  expect search_runs(request, lefts, rights) is :ended_early(_, _, patterns)
+  expect search_lists(request, lefts, rights) is :ended_early(_, _, patterns)
     and patterns == Patterns { watched: ["bonus"] }
 }
 
@@ -148,13 +126,13 @@ fn late_unit(side: Side, step: Int) -> Value {
 
 test "a record that one side lacks is shown without what's set aside" {
   outcome = search(Request.with_patterns(set_aside: ["units[*].note"]), late_unit)
-  expect parting(outcome) == (10, [`units[0]: missing on the left, {} on the right`])
+  expect lines_of(parted_at(10, outcome)) == [`units[0]: missing on the left, {} on the right`]
   expect outcome.patterns() == Patterns { set_aside: ["units[*].note"] }
 }
 
 test "a watched value that one side lacks is shown at its own place" {
   outcome = search(Request.with_patterns(watch: ["units[*].hp"]), late_unit)
-  expect parting(outcome) == (30, ["units[0].hp: missing on the left, 7 on the right"])
+  expect lines_of(parted_at(30, outcome)) == ["units[0].hp: missing on the left, 7 on the right"]
   expect outcome.patterns() == Patterns { watched: ["units[*].hp"] }
 }
 
@@ -180,10 +158,10 @@ test "the lists and records around a watched value aren't in the differences or 
 test "each side's watched values keep their places when what's around them differs in kind" {
   unit = Value.record([("hp", :int(9))])
   lost = "units[0].hp: 9 on the left, missing on the right"
-  expect parting(search_replaced(["units[*].hp", "units.hp"], unit))
-    == (5, [lost, "units.hp: missing on the left, 9 on the right"])
-  expect parting(search_replaced(["units[*].hp"], :unordered([unit])))
-    == (5, [`units: [{hp: 9}] on the left, unordered({hp: 9}) on the right`, lost])
+  expect lines_of(parted_at(5, search_replaced(["units[*].hp", "units.hp"], unit)))
+    == [lost, "units.hp: missing on the left, 9 on the right"]
+  expect lines_of(parted_at(5, search_replaced(["units[*].hp"], :unordered([unit]))))
+    == [`units: [{hp: 9}] on the left, unordered({hp: 9}) on the right`, lost]
 }
 
 fn crew(side: Side, step: Int) -> Value {
@@ -199,10 +177,10 @@ test "only a star reaches into an unordered collection, which is still compared 
   expect search(Request.with_patterns(set_aside: ["crew[*].mood"]), crew) is :agreed(_, _)
 
   by_index = search(Request.with_patterns(set_aside: ["crew[0].mood"]), crew)
-  expect parting(by_index).0 == 5 and by_index.patterns().never_matched == ["crew[0].mood"]
+  expect parted_at(5, by_index).patterns.never_matched == ["crew[0].mood"]
 
-  expect parting(search(Request.with_patterns(watch: ["crew[*].mood"]), crew))
-    == (5, [`crew: only the left has [{mood: 0}], and only the right has [{mood: 1}]`])
+  expect lines_of(parted_at(5, search(Request.with_patterns(watch: ["crew[*].mood"]), crew)))
+    == [`crew: only the left has [{mood: 0}], and only the right has [{mood: 1}]`]
 }
 
 test "not even the names of fields that aren't compared are sent" {
@@ -215,7 +193,7 @@ test "not even the names of fields that aren't compared are sent" {
     ("secret unit", :record([("glow", :int(0))])),
     ("unit", :record([("hp", :int(drift(side, step, 5))), ("secret field", :nothing)])),
   ]))
-  expect parting(outcome) == (5, ["unit.hp: 0 on the left, 1 on the right"])
+  expect lines_of(parted_at(5, outcome)) == ["unit.hp: 0 on the left, 1 on the right"]
 }
 
 fn odd_names(side: Side, step: Int) -> Value {
@@ -229,7 +207,8 @@ fn odd_names(side: Side, step: Int) -> Value {
 test "a quoted name is just one field" {
   request =
     each(Request.with_patterns(set_aside: [`"a.b"`, `"*"`]), Request.with_patterns(watch: ["*.b"]))
-  expect parting(search(request, odd_names)) == (3, ["a.b: 0 on the left, 1 on the right"])
+  expect lines_of(parted_at(3, search(request, odd_names)))
+    == ["a.b: 0 on the left, 1 on the right"]
 }
 
 test "a repeated name is only refused if it's compared" {
@@ -250,7 +229,7 @@ test "recordings that were made with different lists are refused" {
     Request.with_patterns(set_aside: ["score"]),
     Request.with_patterns(watch: ["clock"]),
   )
-  left = record(request, run(:left, game))
-  right = record(other, run(:right, game))
+  left = record_list(request, run(:left, game))
+  right = record_list(other, run(:right, game))
   expect Search.new(left, right) fails :wrong_request(:right)
 }

@@ -1,11 +1,11 @@
 // The exact words of some reports and failures.
 
 import parted { Recorder, Recording, Request, Search, Value }
-import ./searches { lines_of, parted_at, record, search_runs, search_states }
+import /src/testing/searches { lines_of, parted_at, record, search_runs, search_states }
 
 test "a search may start at a late step" {
   first = Request.with_patterns(set_aside: ["b"], first_step: 999_998)
-  outcome = search_runs(first, 1_000_008, (side, step) => {
+  outcome = search_runs(first, (1_000_008, 1_000_008), (side, step) => {
     :record([("a", :int(Int(side is :right and step == 1_000_001))), ("b", :int(Int(side)))])
   })
 
@@ -25,12 +25,12 @@ test "a field that just one side ignores is missing there" {
 }
 
 test "runs whose whole states are ignored agree" {
-  outcome = search_runs(Request.whole_run(), 10, (side, _) => :ignored(:int(Int(side))))
+  outcome = search_runs(Request.whole_run(), (10, 10), (side, _) => :ignored(:int(Int(side))))
   expect "{outcome}" == "The runs agree in steps 0 to 9."
 }
 
 test "a list that's empty at the first step is one part of the later spread" {
-  outcome = search_runs(Request.whole_run(), 1000, (side, step) => {
+  outcome = search_runs(Request.whole_run(), (1000, 1000), (side, step) => {
     units = [600, 700].map(onset => Value.int(Int(side is :right and step >= onset)))
     :record([("units", :list(if step == 0 { [] } else { units }))])
   })

@@ -1,7 +1,7 @@
 // What a report says of unordered collections.
 
 import parted { Value }
-import ./searches { lines_of, parted_at, search_states }
+import /src/testing/searches { lines_of, parted_at, search_states }
 
 fn units(ids: [Int], speed: Int) -> Value {
   name = Value.text("n".repeat(80))
