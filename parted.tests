@@ -1,54 +1,27 @@
-import ./src/testing/place_model { is_narrower }
+import ./src/testing/searches { lines_of, parted_at, record, search_runs }
 
-fn record(wanted: Request, length: Size, state_at: fn(Int) -> Value) -> Recording {
-  var taking = Recorder.new(wanted)
-  for step in 0..length {
-    if taking.wants(step) { taking.record(step, state_at(step)) }
-  }
-
-  taking.recording()
-}
-
-const small = Budget { checkpoints: 8, parts: 40 }
-
-// Searches two runs, and expects each request to be narrower than the one before.
-fn search_runs(budget: Budget, lengths: (Size, Size), state_at: fn(Side, Int) -> Value) -> Outcome {
-  var latest = Request.whole_run(budget)
-  left = record(latest, lengths.0, step => state_at(:left, step))
-  right = record(latest, lengths.1, step => state_at(:right, step))
-  locate(left, right, (side, wanted) => {
-    if side is :left {
-      expect is_narrower(wanted, latest)
-      latest = wanted
-    }
-
-    record(wanted, if side is :left { lengths.0 } else { lengths.1 }, step => state_at(side, step))
-  })
-}
+const small = Request.whole_run(Budget { checkpoints: 8, parts: 40 })
 
 fn counter(step: Int, is_wrong: Bool) -> Value {
   :record([("step", :int(step)), ("flag", :bool(is_wrong))])
 }
 
 test "a difference is found at any step, whether it lasts or heals at once" {
-  budget = Budget { checkpoints: each(2, 3, 4, 5, 8), parts: each(1, 9) }
+  whole = Request.whole_run(Budget { checkpoints: each(2, 3, 4, 5, 8), parts: each(1, 9) })
   does_last = each(false, true)
   for length in 1..30 {
     for bad in 0..length {
-      found = search_runs(budget, (length, length), (side, step) => {
+      found = search_runs(whole, (length, length), (side, step) => {
         counter(step, side is :right and (step == bad or (does_last and step > bad)))
       })
 
-      :diverged(divergence) = found else panic("no divergence was found")
-      expect divergence.step == bad
-      expect divergence.differences.map(each => "{each}")
-        == ["flag: false on the left, true on the right"]
+      expect lines_of(parted_at(bad, found)) == ["flag: false on the left, true on the right"]
     }
   }
 }
 
 test "runs that agree need no replay" {
-  run = record(Request.whole_run(small), 500, step => counter(step, false))
+  run = record(small, 500, step => counter(step, false))
   var finished = Search.new(run, run)
   expect finished.next() is :done(found) and "{found}" == "The runs agree in steps 0 to 499."
   expect finished.add(run, run) fails :already_done
@@ -67,10 +40,9 @@ test "runs of unequal length are compared up to the shorter one's last step" {
 }
 
 test "a replay that isn't the one asked for is refused, and can be tried again" {
-  whole = Request.whole_run(small)
   var narrowing = Search.new(
-    record(whole, 100, step => counter(step, false)),
-    record(whole, 100, step => counter(step, step >= 40)),
+    record(small, 100, step => counter(step, false)),
+    record(small, 100, step => counter(step, step >= 40)),
   )
 
   :replay(wanted) = narrowing.next() else panic("no replay was asked for")
@@ -83,7 +55,7 @@ test "a replay that isn't the one asked for is refused, and can be tried again" 
   expect narrowing.add(record(wanted, 41, step => counter(step, false)), right) fails :cut_short(
     :left, _,
   )
-  expect narrowing.add(record(whole, 100, _ => :nothing), right) fails :wrong_request(:left)
+  expect narrowing.add(record(small, 100, _ => :nothing), right) fails :wrong_request(:left)
   narrowing.add(left, right)
   expect narrowing.next() is :replay(next) and next.steps.has(40) and next != wanted
 }
@@ -181,13 +153,12 @@ test "an earlier search's last request doesn't hide the fields that it leaves ou
 
 test "recordings with different budgets aren't compared" {
   left = record(Request.whole_run(), 5, _ => :nothing)
-  expect Search.new(left, record(Request.whole_run(small), 5, _ => :nothing)) fails :wrong_request(
-    _
-  )
+  expect Search.new(left, record(small, 5, _ => :nothing)) fails :wrong_request(_)
 }
 
 test "the spread is exact near the divergence, and coarser later" {
-  found = search_runs(Budget { checkpoints: 32 }, (1000, 1000), (side, step) => {
+  whole = Request.whole_run(Budget { checkpoints: 32 })
+  found = search_runs(whole, (1000, 1000), (side, step) => {
     is_off = side is :right and step < 900
     :record([
       ("fuel", :int(Int(is_off and step == 511))),
@@ -233,7 +204,8 @@ test "a difference isn't said to die out if the runs' last steps weren't compare
 }
 
 test "a large part that goes on differing is reported as unresolved" {
-  found = search_runs(Budget { checkpoints: 8, parts: 20 }, (64, 64), (side, step) => {
+  whole = Request.whole_run(Budget { checkpoints: 8, parts: 20 })
+  found = search_runs(whole, (64, 64), (side, step) => {
     :list(List.filled_by(64, at => {
       Value.bool(side is :right and ((at == 20 and step >= 10) or (at == 21 and step >= 50)))
     }))

@@ -1,19 +1,15 @@
 import random
 import ./request { Budget }
 import ./testing/random_values { disguised, random_value }
-
-fn record_all(states: [Value], budget: Budget) -> Recording {
-  var recorder = Recorder.new(Request.whole_run(budget))
-  for step, state in states { recorder.record(step, state) }
-  recorder.recording()
-}
+import ./testing/searches { record_list }
+import ./testing/unchecked
 
 test "runs of equal length keep the same checkpoints, within both budgets" (seed: u64) {
   var rng = random.new(seed)
   budget = Budget { checkpoints: 2 + rng.below(14), parts: 1 + rng.below(8) }
   length = 1 + rng.below(80)
-  a = record_all(List.filled_by(length, _ => random_value(edit rng, 3)), budget)
-  b = record_all(List.filled(length, Value.nothing), budget)
+  a = record_list(Request.whole_run(budget), List.filled_by(length, _ => random_value(edit rng, 3)))
+  b = record_list(Request.whole_run(budget), List.filled(length, Value.nothing))
   expect a.checkpoint_steps() == b.checkpoint_steps()
   expect a.checkpoint_steps().size <= budget.checkpoints
   expect a.timeline.checkpoints.all(checkpoint => checkpoint.prints.size <= budget.parts)
@@ -21,10 +17,10 @@ test "runs of equal length keep the same checkpoints, within both budgets" (seed
 
 test "order and ignored contents leave no trace in a recording" (seed: u64) {
   var rng = random.new(seed)
-  budget = Budget { checkpoints: 4, parts: 1 + rng.below(12) }
+  whole = Request.whole_run(Budget { checkpoints: 4, parts: 1 + rng.below(12) })
   states = List.filled_by(6, _ => random_value(edit rng, 4))
   others = states.map(state => disguised(state, edit rng))
-  expect record_all(states, budget) == record_all(others, budget)
+  expect record_list(whole, states) == record_list(whole, others)
 }
 
 test "a skipped or repeated step, or a repeated name, is refused and changes nothing" {
@@ -44,15 +40,13 @@ test "a skipped or repeated step, or a repeated name, is refused and changes not
 test "a replay of one step has the first run's fingerprint, and just the values asked for" {
   boat = Value.record([("x", :int(7)), ("key", :ignored(:text("secret")))])
   state = Value.record([("wind", :int(1)), ("boats", :list([:nothing, boat, :int(2), :int(3)]))])
-  whole = record_all([:nothing, state, :nothing], Budget {})
+  whole = record_list(Request.whole_run(), [:nothing, state, :nothing])
 
   var focus = Outline {}
   boats = focus.add(0, :field("boats"))
   _ = focus.add(boats, :items(1, 2))
   steps = Steps { first: 1, last: 1 }
-  var recorder = Recorder.new(whole.request.narrowed(steps, focus))
-  for step in 0..3 { recorder.record(step, state) }
-  replay = recorder.recording()
+  replay = record_list(whole.request.narrowed(steps, focus), [state, state, state])
 
   expect whole.values.is_empty()
   expect replay.values.keys().map(place => "{place}") == ["boats[1]", "boats[2]"]
@@ -61,9 +55,7 @@ test "a replay of one step has the first run's fingerprint, and just the values 
 }
 
 fn replay_of(state: Value, focus: Outline) -> Recording {
-  var recorder = Recorder.new(Request.whole_run().narrowed(Steps { first: 0, last: 0 }, focus))
-  recorder.record(0, state)
-  recorder.recording()
+  unchecked.record(Request.whole_run().narrowed(Steps { first: 0, last: 0 }, focus), 1, _ => state)
 }
 
 type Container = list | record | unordered
@@ -94,7 +86,7 @@ test "ignored contents aren't sent, whatever holds them and whichever parts are 
 }
 
 test "damaged, cut or mistaken bytes are refused" {
-  recording = record_all([:list([:int(1)]), :nothing], Budget {})
+  recording = record_list(Request.whole_run(), [:list([:int(1)]), :nothing])
   sent = recording.to_bytes()
   expect Recording.from_bytes(sent) == recording
   expect Request.from_bytes(sent) fails :invalid
@@ -113,7 +105,7 @@ test "damaged, cut or mistaken bytes are refused" {
 }
 
 test "a recording whose checkpoints don't fit its parts is refused" {
-  recording = record_all([:list([:int(1)])], Budget {})
+  recording = record_list(Request.whole_run(), [:list([:int(1)])])
   expect Recording.from_bytes(
     Recording { ..recording, outline: Outline {} }.to_bytes()
   ) fails :invalid

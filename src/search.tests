@@ -2,59 +2,25 @@
 
 import random
 import ./envelope
-import ./recorder { Recorder }
 import ./request { Budget }
 import ./testing/pattern_model { Choice, written }
-import ./testing/place_model { is_inside, is_narrower }
+import ./testing/place_model { is_inside }
 import ./testing/random_patterns { random_choice }
 import ./testing/random_runs {
   crowded_run, noisy_runs, random_budget, random_runs, runs_with_ids, unequal_runs, wide_state,
 }
 import ./testing/random_values { disguised, mutate }
 import ./testing/search_model { check_outcome, check_waves, compared_nodes, model_onsets }
+import ./testing/searches { parted_at, record_list, search_lists, search_with }
 import ./testing/value_model { matches_model_at }
 import ./value { Value }
-
-// The request and the recording both travel as bytes, as they would between machines.
-fn record(request: Request, first_step: Size, states: [Value]) -> Recording {
-  var recorder = Recorder.new(Request.from_bytes(request.to_bytes()))
-  for at, state in states { recorder.record(first_step + at, state) }
-  recording = Recording.from_bytes(recorder.recording().to_bytes())
-  expect recording.outline.part_count() <= request.budget.parts
-  recording
-}
-
-fn outcome_of(whole: Request, lefts: [Value], rights: [Value]) -> Outcome {
-  outcome_with_replays(whole, (lefts, rights), (lefts, rights))
-}
-
-// Also expects each request to be narrower than the one before.
-fn outcome_with_replays(
-  whole: Request,
-  runs: ([Value], [Value]),
-  replays: ([Value], [Value]),
-) -> Outcome {
-  start = whole.steps.first
-  var search = Search.new(record(whole, start, runs.0), record(whole, start, runs.1))
-  var latest = copy whole
-  loop {
-    match search.next() {
-      :replay(request) => {
-        expect is_narrower(request, latest) and request.budget == whole.budget
-        search.add(record(request, start, replays.0), record(request, start, replays.1))
-        latest = request
-      }
-      :done(outcome) => return outcome
-    }
-  }
-}
 
 test "a search finds the model's first step, with its fields and values" (seed: u64, start: u32) {
   var rng = random.new(seed)
   budget = random_budget(edit rng)
   (lefts, rights) = random_runs(edit rng)
   whole = Request.whole_run(budget, start)
-  check_outcome(outcome_of(whole, lefts, rights), start, lefts, rights)
+  check_outcome(search_lists(whole, lefts, rights, start), start, lefts, rights)
 }
 
 test "so does a search of runs of unequal length" (seed: u64, start: u32) {
@@ -62,7 +28,7 @@ test "so does a search of runs of unequal length" (seed: u64, start: u32) {
   budget = random_budget(edit rng)
   (lefts, rights) = unequal_runs(edit rng)
   whole = Request.whole_run(budget, start)
-  check_outcome(outcome_of(whole, lefts, rights), start, lefts, rights)
+  check_outcome(search_lists(whole, lefts, rights, start), start, lefts, rights)
 }
 
 test "whatever a flaky side does in its replays, an outcome is true of the first runs" (seed: u64) {
@@ -79,12 +45,10 @@ test "whatever a flaky side does in its replays, an outcome is true of the first
       mutate(edit again[at], edit rng)
     }
 
-    (left_again, right_again) = if flaky is :left { (again, rights) } else { (lefts, again) }
-    outcome = outcome_with_replays(
-      whole,
-      (lefts, rights),
-      (left_again, right_again),
-    ) catch :not_reproduced(side, _) {
+    outcome = search_with(whole, (side, request) => {
+      states = if side != flaky { other } else if request == whole { own } else { again }
+      record_list(request, states)
+    }) catch :not_reproduced(side, _) {
       expect side == flaky
       continue
     }
@@ -93,33 +57,28 @@ test "whatever a flaky side does in its replays, an outcome is true of the first
   }
 }
 
-// Returns the replays that a search from this request asks for, and its outcome.
-fn search_from(first: Request, lefts: [Value], rights: [Value]) -> (List<Request>, Outcome) {
-  var search = Search.new(record(first, 0, lefts), record(first, 0, rights))
-  var requests = List<Request>()
-  loop {
-    match search.next() {
-      :replay(request) => {
-        search.add(record(request, 0, lefts), record(request, 0, rights))
-        requests.push(request)
-      }
-      :done(outcome) => return (requests, outcome)
-    }
-  }
+fn replays_asked_for(first: Request, lefts: [Value], rights: [Value]) -> List<Request> {
+  var replays = List<Request>()
+  _ = search_with(first, (side, request) => {
+    if side is :left and request != first { replays.push(request) }
+    record_list(request, if side is :left { lefts } else { rights })
+  })
+
+  replays
 }
 
 test "whichever request a search starts from, its outcome is true of the whole state" (seed: u64) {
   var rng = random.new(seed)
   whole = Request.whole_run(random_budget(edit rng))
   (lefts, rights) = if rng.below(2) == 0 { random_runs(edit rng) } else { unequal_runs(edit rng) }
-  for request in search_from(whole, lefts, rights).0 {
+  for request in replays_asked_for(whole, lefts, rights) {
     (first, end) = (request.compared().first, request.compared().last + 1)
     at = first + rng.below(end - first)
     var changed = copy rights
     mutate(edit changed[at], edit rng)
 
     // It may only give up on one step, and only for a difference that it has no values for.
-    (_, outcome) = search_from(request, lefts, changed) catch :unconfirmed(steps) {
+    outcome = search_lists(request, lefts, changed) catch :unconfirmed(steps) {
       expect steps == request.compared() and steps.count() == 1
       nodes = model_onsets(lefts[first..end], changed[first..end]).keys()
       expect nodes.any(node => not request.parts().any(part => is_inside(node, part)))
@@ -146,7 +105,7 @@ fn check_spread(seed: u64, make_runs: fn(edit random.Rng) -> (List<Value>, List<
   var rng = random.new(seed)
   budget = random_budget(edit rng)
   (lefts, rights) = make_runs(edit rng)
-  :diverged(divergence) = outcome_of(Request.whole_run(budget), lefts, rights) else return
+  :diverged(divergence) = search_lists(Request.whole_run(budget), lefts, rights) else return
   check_waves(divergence, budget, lefts, rights, Choice {})
 }
 
@@ -162,11 +121,11 @@ test "a search with patterns has the model's step, fields, spread and lists" (se
   (xs, ys) = (lefts.map(state => choice.marked(state)), rights.map(state => choice.marked(state)))
   whole = request_for(choice, budget)
   if not choice.watched.is_empty() and (xs + ys).all(state => state is :ignored(_)) {
-    expect outcome_of(whole, lefts, rights) fails :nothing_compared
+    expect search_lists(whole, lefts, rights) fails :nothing_compared
     return
   }
 
-  outcome = outcome_of(whole, lefts, rights)
+  outcome = search_lists(whole, lefts, rights)
   expect outcome.patterns() == Patterns {
     watched: written(choice.watched),
     set_aside: written(choice.set_aside),
@@ -179,11 +138,10 @@ test "a search with patterns has the model's step, fields, spread and lists" (se
     return
   }
 
-  :diverged(divergence) = outcome else panic("the divergence was missed")
+  divergence = parted_at(step, outcome)
   nodes = Set.of(compared_nodes(xs[step], choice).keys() + compared_nodes(ys[step], choice).keys())
   outermost =
     nodes.keys().filter(node => node.is_empty() or not choice.watches(node[..node.size - 1]))
-  expect divergence.step == step
   expect matches_model_at(divergence.differences, xs[step], ys[step], outermost)
   check_waves(divergence, budget, xs, ys, choice)
 }
@@ -192,14 +150,14 @@ test "whatever the names, a place in a report means the same as a pattern" (seed
   var rng = random.new(seed)
   budget = random_budget(edit rng)
   (lefts, rights) = runs_with_ids(edit rng)
-  outcome = outcome_of(Request.whole_run(budget), lefts, rights)
+  outcome = search_lists(Request.whole_run(budget), lefts, rights)
   check_outcome(outcome, 0, lefts, rights)
   :diverged(divergence) = outcome else return
   check_waves(divergence, budget, lefts, rights, Choice {})
 
   for place in divergence.spread.waves.flat_map(wave => wave.reached) {
     inside = model_onsets(lefts, rights).filter((node, _) => is_inside(node, place))
-    watched = outcome_of(Request.with_patterns(watch: ["{place}"]), lefts, rights)
+    watched = search_lists(Request.with_patterns(watch: ["{place}"]), lefts, rights)
     :diverged(again) = watched else panic("the divergence was missed")
     expect inside.values().min() == again.step
     expect matches_model_at(again.differences, lefts[again.step], rights[again.step], inside.keys())
@@ -210,7 +168,7 @@ test "two unrelated states give every difference, in the order of their places" 
   var rng = random.new(seed)
   whole = Request.whole_run(random_budget(edit rng))
   (lefts, rights) = ([wide_state(edit rng)], [wide_state(edit rng)])
-  check_outcome(outcome_of(whole, lefts, rights), 0, lefts, rights)
+  check_outcome(search_lists(whole, lefts, rights), 0, lefts, rights)
 }
 
 test "reordering what's unordered never changes a report" (seed: u64) {
@@ -218,7 +176,8 @@ test "reordering what's unordered never changes a report" (seed: u64) {
   whole = Request.whole_run(random_budget(edit rng))
   (lefts, rights) = (crowded_run(edit rng), crowded_run(edit rng))
   reordered = [lefts, rights].map(run => run.map(state => disguised(state, edit rng)))
-  expect "{outcome_of(whole, reordered[0], reordered[1])}" == "{outcome_of(whole, lefts, rights)}"
+  expect "{search_lists(whole, reordered[0], reordered[1])}"
+    == "{search_lists(whole, lefts, rights)}"
 }
 
 test "setting a value aside gives the report that marking it on both sides does" (seed: u64) {
@@ -227,8 +186,8 @@ test "setting a value aside gives the report that marking it on both sides does"
   (lefts, rights) = noisy_runs(edit rng)
   choice = Choice { set_aside: random_choice(edit rng, lefts + rights).set_aside }
   (xs, ys) = (lefts.map(state => choice.marked(state)), rights.map(state => choice.marked(state)))
-  report = "{outcome_of(request_for(choice, budget), lefts, rights)}"
-  expect report.cut_text("\nSet aside: ").0 == "{outcome_of(Request.whole_run(budget), xs, ys)}"
+  report = "{search_lists(request_for(choice, budget), lefts, rights)}"
+  expect report.cut_text("\nSet aside: ").0 == "{search_lists(Request.whole_run(budget), xs, ys)}"
 }
 
 test "what isn't compared changes no byte of any recording in a search" (seed: u64) {
@@ -236,20 +195,20 @@ test "what isn't compared changes no byte of any recording in a search" (seed: u
   (lefts, rights) = noisy_runs(edit rng)
   choice = random_choice(edit rng, lefts + rights)
   whole = request_for(choice, random_budget(edit rng))
-  replays = (copy search_from(whole, lefts, rights).0) catch :nothing_compared { [] }
+  replays = replays_asked_for(whole, lefts, rights) catch :nothing_compared { [] }
   scrambled = lefts.map(state => choice.scrambled(state))
   for request in replays + [whole] {
-    expect record(request, 0, scrambled).to_bytes() == record(request, 0, lefts).to_bytes()
+    expect record_list(request, scrambled).to_bytes() == record_list(request, lefts).to_bytes()
   }
 }
 
 test "fingerprints that differ confirm nothing if the values don't" {
   (lefts, rights) = ([Value.text("north")], [Value.text("south")])
   var search =
-    Search.new(record(Request.whole_run(), 0, lefts), record(Request.whole_run(), 0, rights))
+    Search.new(record_list(Request.whole_run(), lefts), record_list(Request.whole_run(), rights))
   :replay(request) = search.next() else panic("fingerprints alone ended the search")
 
-  honest = record(request, 0, rights).to_bytes()
+  honest = record_list(request, rights).to_bytes()
   forged = Recording.from_bytes(envelope.wrap(envelope.unwrap(honest).replace("south", "north")))
-  expect search.add(record(request, 0, lefts), forged) fails :unconfirmed(_)
+  expect search.add(record_list(request, lefts), forged) fails :unconfirmed(_)
 }

@@ -27,7 +27,9 @@ fn sent_request(request: Request) -> Request {
 fn sent_recording(request: Request, recording: Recording) -> Recording {
   sent = recording.to_bytes()
   received = Recording.from_bytes(sent)
-  expect received == recording and received.request == request
+  holds_a_nan = recording.values != recording.values  // A NaN doesn't equal itself.
+  expect received == recording or holds_a_nan
+  expect received.to_bytes() == sent and received.request == request
   expect not sent.contains("secret")
   expect received.outline.part_count() <= request.budget.parts
   received
