@@ -1,8 +1,9 @@
 // Takes one side's state at each step, and makes the recording that a request asks for.
 
 import bytes { Bytes }
+import ./compared { ComparedState }
 import ./envelope { ReadError }
-import ./fingerprint { fingerprint, modulus, same_values_have_one_fingerprint, step_seed }
+import ./fingerprint { modulus, same_values_have_one_fingerprint, step_seed }
 import ./outline { Outline }
 import ./place { Place }
 import ./request { Request }
@@ -27,13 +28,8 @@ RecordError is Shown {
 // The steps that came after the compared ones, and the sum of their fingerprints.
 data Overrun { length: Size = 0, print: u64 = 0 }
 
-fn Overrun.added(self, step: Size, state: Value, surroundings: Value?) -> Overrun {
-  Overrun { length: @length + 1, print: @print +% compared_print(step, state, surroundings) }
-}
-
-fn compared_print(step: Size, state: Value, surroundings: Value?) -> u64 {
-  whole = fingerprint(state, step_seed(step))
-  if surroundings is some(around) { whole -% fingerprint(around, step_seed(step)) } else { whole }
+fn Overrun.added(self, step: Size, compared: ComparedState) -> Overrun {
+  Overrun { length: @length + 1, print: @print +% compared.print(step) }
 }
 
 pub type Recorder {
@@ -82,7 +78,7 @@ pub fn Recorder.record(edit self, step: Size, state: Value) fails RecordError {
   claim if succeeds and @request.compared().has(step) {
     @timeline.length == old @timeline.length + 1
       and @tally.prints.sum() % modulus
-        == ((old @tally.prints).sum() + compared_print(step, seen, @request.selection.around(seen)))
+        == ((old @tally.prints).sum() + @request.selection.compared_state(state).print(step))
           % modulus
   }
 
@@ -92,56 +88,66 @@ pub fn Recorder.record(edit self, step: Size, state: Value) fails RecordError {
   if step != expected { fail :wrong_step(expected, step) }
 
   // Cutting a state down copies it, which a request without patterns shouldn't pay for.
-  if not @request.selection.has_patterns() { return @add(step, state) }
+  if not @request.selection.has_patterns() { return @add(step, @comparable(state)) }
 
-  cut = @request.selection.cut_down(state)
-  @add(step, cut)
-  @coverage.add(state, cut)
+  kept = @request.selection.cut_down(state)
+  @add(step, @comparable(kept))
+  @coverage.add(state, kept)
 }
 
-// Records the next step, whose state has been cut down by any patterns.
-fn Recorder.add(edit self, step: Size, state: Value) fails RecordError {
+// Takes what the patterns kept of a state, and refuses it if two fields can't be told apart.
+fn Recorder.comparable(self, kept: Value) -> ComparedState fails RecordError {
+  from kept
+
+  if repeated_name(kept) is some(name) { fail :repeated_name(name) }
+  ComparedState { kept, surroundings: @request.selection.surroundings(kept) }
+}
+
+fn Recorder.add(edit self, step: Size, compared: ComparedState) {
   proved require @wants(step) and step == @next_step()
 
-  if repeated_name(state) is some(name) { fail :repeated_name(name) }
-
-  // A list or record has a fingerprint of its own, which mustn't count unless it's watched.
-  surroundings = @request.selection.surroundings(state)
-  if not @request.compared().has(step) {
-    @overrun = @overrun.added(step, state, surroundings)
-    return
+  if @request.compared().has(step) {
+    @add_checkpoint(step, compared)
+  } else {
+    @overrun = @overrun.added(step, compared)
   }
+}
 
-  if @timeline.length == 0 {
-    var outline = copy @request.focus
-    outline.divide(state, @request.budget.parts)
-    @tally = Tally.new(outline)
-    if @request.wants_values() { @values = @request.focus.values_in(state) }
-  }
+fn Recorder.add_checkpoint(edit self, step: Size, compared: ComparedState) {
+  proved require @request.compared().has(step) and step == @next_step()
 
-  @tally.add(step, state)
-  if surroundings is some(around) { @tally.subtract(step, around) }
+  if @timeline.length == 0 { @start_from(compared.kept) }
+  @tally.add(step, compared)
   @timeline.add(@tally.prints)
+}
+
+// The first step chooses the parts. If it's the only step, the recording holds its values too.
+fn Recorder.start_from(edit self, kept: Value) {
+  proved require @timeline.length == 0
+
+  var outline = copy @request.focus
+  outline.divide(kept, @request.budget.parts)
+  @tally = Tally.new(outline)
+  if @request.wants_values() { @values = @request.focus.values_in(kept) }
 }
 
 fn Recorder.next_step(self) -> Int { @request.steps.first + @timeline.length + @overrun.length }
 
 // Whether a recorder's fingerprints are an earlier one's, with this step added.
 spec fn Recorder.follows(self, earlier: Recorder, step: Size, state: Value) -> Bool {
-  seen = earlier.request.selection.seen(state)
-  around = earlier.request.selection.around(seen)
+  compared = earlier.request.selection.compared_state(state)
   if not earlier.request.compared().has(step) {
     return @request == earlier.request
       and @tally == earlier.tally
       and @timeline == earlier.timeline
-      and earlier.overrun.added(step, seen, around) returns _
-      and @overrun == earlier.overrun.added(step, seen, around)
+      and earlier.overrun.added(step, compared) returns _
+      and @overrun == earlier.overrun.added(step, compared)
   }
 
   @request == earlier.request
     and @overrun == earlier.overrun
-    and earlier.tally_for(@tally.outline).added(step, seen, around) returns _
-    and @tally == earlier.tally_for(@tally.outline).added(step, seen, around)
+    and earlier.tally_for(@tally.outline).added(step, compared) returns _
+    and @tally == earlier.tally_for(@tally.outline).added(step, compared)
     and earlier.timeline.added(@tally.prints) returns _
     and @timeline == earlier.timeline.added(@tally.prints)
 }
@@ -170,12 +176,13 @@ pub proof fn same_states_are_recorded_alike(
 
   claim after.0.is_level_with(after.1)
 
-  (x, y) = (chosen.seen(a), chosen.seen(b))
-  around = (chosen.around(x), chosen.around(y))
+  (x, y) = (chosen.compared_state(a), chosen.compared_state(b))
   same_states_are_seen_alike(chosen, a, b)
-  same_states_add_the_same(before.0.tally_for(after.0.tally.outline), step, x, y, around)
-  same_values_have_one_fingerprint(x, y, step_seed(step))
-  if around is (some(p), some(q)) { same_values_have_one_fingerprint(p, q, step_seed(step)) }
+  same_states_add_the_same(before.0.tally_for(after.0.tally.outline), step, x, y)
+  same_values_have_one_fingerprint(x.kept, y.kept, step_seed(step))
+  if x.surroundings is some(p) and y.surroundings is some(q) {
+    same_values_have_one_fingerprint(p, q, step_seed(step))
+  }
 }
 
 spec fn Recorder.is_level_with(self, other: Recorder) -> Bool {

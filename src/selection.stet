@@ -1,5 +1,6 @@
 // Which of a state's values a search compares.
 
+import ./compared { ComparedState }
 import ./pattern { Pattern, PatternError, Selector }
 import ./place { Place }
 import ./sieve {
@@ -32,10 +33,10 @@ fn Selection.sieve(self) -> Sieve {
   }
 }
 
-// Returns just the lists and records that are around the watched values, in a state that's been cut
-// down. They aren't compared themselves, though an unordered collection is.
-pub fn Selection.surroundings(self, cut: Value) -> Value? {
-  if @watched.is_empty() { none } else { sift(cut, @surroundings_sieve()) }
+// Returns just the lists and records that are around the watched values, in what `cut_down` kept.
+// compared.stet says what they're for.
+pub fn Selection.surroundings(self, kept: Value) -> Value? {
+  if @watched.is_empty() { none } else { sift(kept, @surroundings_sieve()) }
 }
 
 fn Selection.surroundings_sieve(self) -> Sieve {
@@ -47,8 +48,12 @@ pub spec fn Selection.seen(self, state: Value) -> Value {
   if @has_patterns() { sifted(state, @sieve()) else :ignored(:nothing) } else { state }
 }
 
-pub spec fn Selection.around(self, cut: Value) -> Value? {
-  if @watched.is_empty() { none } else { sifted(cut, @surroundings_sieve()) }
+pub spec fn Selection.around(self, kept: Value) -> Value? {
+  if @watched.is_empty() { none } else { sifted(kept, @surroundings_sieve()) }
+}
+
+pub spec fn Selection.compared_state(self, state: Value) -> ComparedState {
+  ComparedState { kept: @seen(state), surroundings: @around(@seen(state)) }
 }
 
 pub proof fn same_states_are_seen_alike(selection: Selection, a: Value, b: Value) {
@@ -109,7 +114,7 @@ pub fn Coverage.new(selection: Selection) -> Coverage {
 }
 
 // Takes a step's whole state, and what it was cut down to.
-pub fn Coverage.add(edit self, state: Value, cut: Value) {
+pub fn Coverage.add(edit self, state: Value, kept: Value) {
   @unmatched.retain(pattern => not pattern.matches_in(state))
-  if cut is not :ignored(_) { @is_watching_nothing = false }
+  if kept is not :ignored(_) { @is_watching_nothing = false }
 }

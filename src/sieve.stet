@@ -12,6 +12,8 @@ pub data Sieve {
   wanted: List<[Selector]>?,
   // These win over the wanted ones.
   unwanted: List<[Selector]>,
+  // This is false when sifting for the watched values' surroundings. An unordered collection is
+  // never among those: its items have no places of their own, so it's compared as one value.
   keeps_unordered: Bool = true,
 }
 

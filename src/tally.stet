@@ -3,6 +3,7 @@
 
 part proofs/tally
 
+import ./compared { ComparedState }
 import ./fingerprint {
   field_seed, fingerprint, item_seed, list_sum, modulus, own_print, print_of, prints_match,
   step_seed,
@@ -26,29 +27,43 @@ pub fn Tally.new(take outline: Outline) -> Tally {
   Tally { prints: List.filled(outline.part_count(), u64(0)), children: outline.children(), outline }
 }
 
-pub fn Tally.add(edit self, step: Size, state: Value) {
-  // All of the state is counted, once.
-  claim @prints.sum() % modulus
-    == ((old @prints).sum() + print_of(state, step_seed(step))) % modulus
-  claim identical(self, Tally { ..old self, prints: @prints }) and @prints.size == old @prints.size
+// Shares `compared.print(step)` out among the parts.
+pub fn Tally.add(edit self, step: Size, compared: ComparedState) {
   claim every part, print in @prints {
-    print == wrapping_sum((old @prints)[part], @share(step, state, part))
+    with_kept = wrapping_sum((old @prints)[part], @share(step, compared.kept, part))
+    if compared.surroundings is some(around) {
+      print == with_kept -% wrapping_sum(0, @share(step, around, part))
+    } else {
+      print == with_kept
+    }
   }
 
-  Router { outline: @outline, children: @children }.add(state, step_seed(step), root, edit @prints)
+  @add_value(step, compared.kept)
+  if compared.surroundings is some(around) { @subtract_value(step, around) }
 }
 
-// Takes some of a step's state back out of the prints.
-pub fn Tally.subtract(edit self, step: Size, state: Value) {
-  claim (@prints.sum() + print_of(state, step_seed(step))) % modulus
+fn Tally.add_value(edit self, step: Size, value: Value) {
+  // All of the value is counted, once.
+  claim @prints.sum() % modulus
+    == ((old @prints).sum() + print_of(value, step_seed(step))) % modulus
+  claim identical(self, Tally { ..old self, prints: @prints }) and @prints.size == old @prints.size
+  claim every part, print in @prints {
+    print == wrapping_sum((old @prints)[part], @share(step, value, part))
+  }
+
+  Router { outline: @outline, children: @children }.add(value, step_seed(step), root, edit @prints)
+}
+
+fn Tally.subtract_value(edit self, step: Size, value: Value) {
+  claim (@prints.sum() + print_of(value, step_seed(step))) % modulus
     == (old @prints).sum() % modulus
   claim identical(self, Tally { ..old self, prints: @prints }) and @prints.size == old @prints.size
   claim every part, print in @prints {
-    print == (old @prints)[part] -% wrapping_sum(0, @share(step, state, part))
+    print == (old @prints)[part] -% wrapping_sum(0, @share(step, value, part))
   }
 
   var shares = List.filled(@prints.size, u64(0))
-  Router { outline: @outline, children: @children }.add(state, step_seed(step), root, edit shares)
+  Router { outline: @outline, children: @children }.add(value, step_seed(step), root, edit shares)
   for part, share in shares {
     invariant (@prints.sum() + shares[..part].sum()) % modulus == (old @prints).sum() % modulus
 
@@ -62,27 +77,25 @@ spec fn wrapping_sum(print: u64, amount: Int) -> u64 {
 }
 
 // Returns a copy that has the step too, since a claim can't call a method that edits.
-pub fn Tally.added(self, step: Size, state: Value, surroundings: Value?) -> Tally {
+pub fn Tally.added(self, step: Size, compared: ComparedState) -> Tally {
   var tally = self
-  tally.add(step, state)
-  if surroundings is some(around) { tally.subtract(step, around) }
+  tally.add(step, compared)
   tally
 }
 
 pub proof fn same_states_add_the_same(
   tally: Tally,
   step: Size,
-  a: Value,
-  b: Value,
-  around: (Value?, Value?),
+  a: ComparedState,
+  b: ComparedState,
 ) {
-  require are_same(a, b) and are_both_gone_or_same(around.0, around.1)
-  claim if tally.added(step, a, around.0) returns x and tally.added(step, b, around.1) returns y {
-    x == y
-  }
+  require are_same(a.kept, b.kept) and are_both_gone_or_same(a.surroundings, b.surroundings)
+  claim if tally.added(step, a) returns x and tally.added(step, b) returns y { x == y }
 
-  same_states_have_the_same_shares(tally, step, a, b)
-  if around is (some(x), some(y)) { same_states_have_the_same_shares(tally, step, x, y) }
+  same_states_have_the_same_shares(tally, step, a.kept, b.kept)
+  if a.surroundings is some(x) and b.surroundings is some(y) {
+    same_states_have_the_same_shares(tally, step, x, y)
+  }
 }
 
 proof fn same_states_have_the_same_shares(tally: Tally, step: Size, a: Value, b: Value) {

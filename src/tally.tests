@@ -12,7 +12,7 @@ test "the parts add up to the whole, however the state changes shape" (seed: u64
   var tally = tally_for(:list(List.filled_by(20, _ => random_value(edit rng, 3))), Int(spare) + 1)
   for step in 0..5 {
     state = Value.list(List.filled_by(step * 7, _ => random_value(edit rng, 3)))
-    tally.add(step, state)
+    tally.add(step, ComparedState { kept: state })
     whole +%= fingerprint(state, step_seed(step))
   }
 
@@ -27,10 +27,10 @@ test "a change shows in just the smallest part that holds it, even after it's un
   changed[index] = :int(1)
 
   var a = tally_for(:list(items), 20), b = tally_for(:list(items), 20)
-  a.add(0, :list(items))
-  b.add(0, :list(changed))
-  a.add(1, :list(items))
-  b.add(1, :list(items))
+  a.add(0, ComparedState { kept: :list(items) })
+  b.add(0, ComparedState { kept: :list(changed) })
+  a.add(1, ComparedState { kept: :list(items) })
+  b.add(1, ComparedState { kept: :list(items) })
   for part, print in a.prints {
     expect (print != b.prints[part]) == ("{a.outline.place(part)}" == place)
   }
