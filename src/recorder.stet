@@ -25,7 +25,8 @@ RecordError is Shown {
   }
 }
 
-// The steps that came after the compared ones, and the sum of their fingerprints.
+// Counts the steps that have come after the compared ones, and sums their fingerprints. A request
+// asks for `overrun_length` of them.
 data Overrun { length: Size = 0, print: u64 = 0 }
 
 fn Overrun.added(self, step: Size, compared: ComparedState) -> Overrun {

@@ -20,10 +20,10 @@ pub type Request {
   internal readonly focus: Outline = Outline {},
   // This many of the steps come after the shorter run's end. They take the longer side on to a
   // checkpoint of its first recording, so that its replay can be checked.
-  internal readonly overrun: Size = 0,
+  internal readonly overrun_length: Size = 0,
   // Every request in a search has the same one.
   internal readonly selection: Selection = Selection {},
-} where overrun <= steps.last - steps.first
+} where overrun_length <= steps.last - steps.first
 
 // The last step for which a count of steps still fits in a Size.
 const highest_step = (1 << 56) - 1
@@ -51,14 +51,14 @@ pub fn Request.with_patterns(
 // Returns the steps in which the two sides will be compared. That's all of them, unless one side's
 // run ends before they do. That side needn't go any further.
 pub fn Request.compared(self) -> Steps {
-  Steps { first: @steps.first, last: @steps.last - @overrun }
+  Steps { first: @steps.first, last: @steps.last - @overrun_length }
 }
 
 // Once the interval is down to one step, a recording holds the parts' actual values too.
 pub fn Request.wants_values(self) -> Bool { @compared().count() == 1 }
 
 internal fn Request.narrowed(self, steps: Steps, take focus: Outline) -> Request {
-  Request { steps, budget: @budget, focus, overrun: 0, selection: @selection }
+  Request { steps, budget: @budget, focus, overrun_length: 0, selection: @selection }
 }
 
 // Asks to compare the whole state in `compared`, and to carry on from there until `last`.
@@ -68,7 +68,7 @@ internal fn Request.running_on(self, compared: Steps, last: Size) -> Request {
   Request {
     steps: Steps { first: compared.first, last },
     budget: @budget,
-    overrun: last - compared.last,
+    overrun_length: last - compared.last,
     selection: @selection,
   }
 }
@@ -76,7 +76,7 @@ internal fn Request.running_on(self, compared: Steps, last: Size) -> Request {
 // Returns the parts of the state that will be looked at in detail.
 pub fn Request.parts(self) -> List<Place> { @focus.leaves().map(part => @focus.place(part)) }
 
-pub Request is Bytes
+pub Request is Bytes { overrun_length as "overrun" }
 
 pub fn Request.to_bytes(self) -> List<u8> { envelope.wrap(bytes.encode(self)) }
 

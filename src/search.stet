@@ -278,7 +278,7 @@ fn closer_look(request: Request, comparison: Comparison) -> Request {
     stretch.steps.is_narrower_than(request.compared())
   }
 
-  claim result.overrun == 0 and result.steps.is_narrower_than(request.compared())
+  claim result.overrun_length == 0 and result.steps.is_narrower_than(request.compared())
   claim comparison.stretches.first_where(stretch => stretch.differs()) is some(earliest)
     and result.steps.first == earliest.steps.first
     and result.steps.covers(earliest.steps)
