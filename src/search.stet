@@ -2,7 +2,7 @@
 
 import ./comparison { Comparison, Stretch, compare, follow_on }
 import ./difference { Difference, differences }
-import ./outcome { Outcome, Patterns, Side, confirm }
+import ./outcome { Divergence, Outcome, Patterns, Side, confirm }
 import ./pattern { Pattern }
 import ./recorder { Recording }
 import ./request { Request }
@@ -38,25 +38,31 @@ SearchError is Shown {
   }
 }
 
-pub type Search {
-  progress: Progress,
-  // What each side's earlier recording says of the steps that it's to replay.
-  left_print: u64? = none,
-  right_print: u64? = none,
+pub type Search { runs: Runs, stage: Stage }
+  // Until something differs, a replay goes on to the end of the shorter run.
+  claim if @stage is :awaiting(pending) and pending.spread is none {
+    pending.request.compared().last >= @runs.shared.last
+  }
+
+// What the first recordings say of the two whole runs. A replay sees only some of the steps.
+type Runs {
   // The steps that both runs have.
   shared: Steps,
   shorter: Side?,
-  // These come from the first recordings, since a replay sees only some of the steps.
   patterns: Patterns,
-  // This is none until some fingerprints have differed.
-  spread: Spread? = none,
 }
-  // Until something differs, a replay goes on to the end of the shorter run.
-  claim if @spread is none and @progress is :replay(request) {
-    request.compared().last >= @shared.last
-  }
-  // No replay goes unchecked.
-  claim if @progress is :replay(_) { @left_print is not none and @right_print is not none }
+
+type Stage = awaiting(PendingReplay) | done(Outcome)
+
+type PendingReplay {
+  request: Request,
+  // What each side's last recording says of the steps that it's to replay. These aren't optional,
+  // so no replay goes unchecked.
+  left_print: u64,
+  right_print: u64,
+  // This is none until some fingerprints have differed.
+  spread: Spread?,
+}
 
 // Starts from each side's recording of its whole run.
 pub fn Search.new(left: Recording, right: Recording) -> Search fails SearchError {
@@ -74,8 +80,8 @@ pub fn Search.new(left: Recording, right: Recording) -> Search fails SearchError
 
   claim if succeeds and result.next() is :replay(next) {
     next.compared().is_narrower_than(left.request.steps)
-      and left.steps().covers(result.steps_for(:left, next))
-      and right.steps().covers(result.steps_for(:right, next))
+      and left.steps().covers(result.runs.steps_for(:left, next))
+      and right.steps().covers(result.runs.steps_for(:right, next))
   }
 
   if right.request != left.request { fail :wrong_request(:right) }
@@ -83,13 +89,15 @@ pub fn Search.new(left: Recording, right: Recording) -> Search fails SearchError
     fail :nothing_compared
   }
 
+  runs = Runs.of(left, right)
+  stage = runs.stage_after(left, right, earlier: none)
+  Search { runs, stage }
+}
+
+fn Runs.of(left: Recording, right: Recording) -> Runs {
   (left_last, right_last) = (left.steps().last, right.steps().last)
-  shared = if left_last < right_last { left.steps() } else { right.steps() }
-  patterns = patterns_of(left, right)
-  var search = Search {
-    progress: :done(:agreed(shared, patterns)),
-    patterns,
-    shared,
+  Runs {
+    shared: if left_last < right_last { left.steps() } else { right.steps() },
     shorter: if left_last < right_last {
       :left
     } else if right_last < left_last {
@@ -97,10 +105,8 @@ pub fn Search.new(left: Recording, right: Recording) -> Search fails SearchError
     } else {
       none
     },
+    patterns: patterns_of(left, right),
   }
-
-  search.advance(left, right)
-  search
 }
 
 fn patterns_of(left: Recording, right: Recording) -> Patterns {
@@ -116,7 +122,12 @@ fn patterns_of(left: Recording, right: Recording) -> Patterns {
 fn texts_of(patterns: [Pattern]) -> List<Text> { patterns.map(pattern => copy pattern.text) }
 
 // Returns the replay that both sides have to make next, or else what was found.
-pub fn Search.next(self) -> Progress { copy @progress }
+pub fn Search.next(self) -> Progress {
+  match @stage {
+    :awaiting(pending) => :replay(pending.request)
+    :done(outcome) => :done(outcome)
+  }
+}
 
 // Takes both sides' replays for the current request. After a failure, they can be tried again.
 pub fn Search.add(edit self, left: Recording, right: Recording) fails SearchError {
@@ -124,9 +135,9 @@ pub fn Search.add(edit self, left: Recording, right: Recording) fails SearchErro
 
   // It takes just the replays that were asked for and repeat their runs, the last one included.
   claim (succeeds or fails :unconfirmed(_) or fails :too_deep_to_list(_, _))
-    == (old @progress is :replay(asked)
-      and is_faithful(left, asked, (old self).steps_for(:left, asked), old @left_print)
-      and is_faithful(right, asked, (old self).steps_for(:right, asked), old @right_print))
+    == (old @stage is :awaiting(PendingReplay { request: asked, left_print, right_print, .. })
+      and is_faithful(left, asked, (old @runs).steps_for(:left, asked), left_print)
+      and is_faithful(right, asked, (old @runs).steps_for(:right, asked), right_print))
   claim if succeeds { @expects_repeat_of(left, right) }
   claim every first: Request {
     if (old self).keeps_to(first) { @keeps_to(first) }
@@ -136,18 +147,18 @@ pub fn Search.add(edit self, left: Recording, right: Recording) fails SearchErro
     (old self).next() is :replay(asked) and next.steps.is_narrower_than(asked.compared())
   }
 
-  :replay(request) = @progress else fail :already_done
-  @check_replay(:left, left, request, @left_print)
-  @check_replay(:right, right, request, @right_print)
-  @advance(left, right)
+  :awaiting(pending) = @stage else fail :already_done
+  @runs.check_replay(:left, left, pending.request, pending.left_print)
+  @runs.check_replay(:right, right, pending.request, pending.right_print)
+  @stage = @runs.stage_after(left, right, pending.spread)
 }
 
 // Returns the steps that a side has to repeat. The shorter one may stop where its run did.
-fn Search.steps_for(self, side: Side, request: Request) -> Steps {
+fn Runs.steps_for(self, side: Side, request: Request) -> Steps {
   if @shorter == side { request.compared() } else { request.steps }
 }
 
-spec fn is_faithful(replay: Recording, request: Request, steps: Steps, earlier: u64?) -> Bool {
+spec fn is_faithful(replay: Recording, request: Request, steps: Steps, earlier: u64) -> Bool {
   replay.request == request
     and replay.steps() == request.compared()
     and replay.print_of_first(steps.count()) is some(print)
@@ -156,16 +167,16 @@ spec fn is_faithful(replay: Recording, request: Request, steps: Steps, earlier: 
 
 // Whether each side's next replay will be checked against its own recording.
 spec fn Search.expects_repeat_of(self, left: Recording, right: Recording) -> Bool {
-  :replay(request) = @progress else return true
-  @left_print == left.print_over(@steps_for(:left, request))
-    and @right_print == right.print_over(@steps_for(:right, request))
+  :awaiting(pending) = @stage else return true
+  left.print_over(@runs.steps_for(:left, pending.request)) == pending.left_print
+    and right.print_over(@runs.steps_for(:right, pending.request)) == pending.right_print
 }
 
 // Whether the next replay carries this request's patterns, or the outcome names them.
 pub spec fn Search.keeps_to(self, first: Request) -> Bool {
-  are_patterns_of(@patterns, first) and match @progress {
-    :replay(request) => request.selection == first.selection
-    :done(outcome) => outcome.patterns() == @patterns
+  are_patterns_of(@runs.patterns, first) and match @stage {
+    :awaiting(pending) => pending.request.selection == first.selection
+    :done(outcome) => outcome.patterns() == @runs.patterns
   }
 }
 
@@ -175,7 +186,7 @@ pub spec fn are_patterns_of(patterns: Patterns, request: Request) -> Bool {
 }
 
 // A replay that went another way than its first run would lead to some other divergence.
-fn Search.check_replay(self, side: Side, replay: Recording, request: Request, earlier: u64?)
+fn Runs.check_replay(self, side: Side, replay: Recording, request: Request, earlier: u64)
     fails SearchError {
   steps = @steps_for(side, request)
   if replay.request != request { fail :wrong_request(side) }
@@ -185,46 +196,29 @@ fn Search.check_replay(self, side: Side, replay: Recording, request: Request, ea
   if print != earlier { fail :not_reproduced(side, steps) }
 }
 
-fn Search.advance(edit self, left: Recording, right: Recording) fails SearchError {
-  proved require @spread is not none
-    or @ends_like(left, right)
+// Decides what follows from two recordings of one request. `earlier` is the spread so far.
+fn Runs.stage_after(self, left: Recording, right: Recording, earlier: Spread?) -> Stage
+    fails SearchError {
+  proved require earlier is not none
+    or @are_spanned_by(left, right)
     or (left.steps() == right.steps() and left.steps().last >= @shared.last)
-  claim if succeeds { @expects_repeat_of(left, right) }
 
-  request = left.request
   comparison = compare(left, right)
-  seen = spread_in(comparison, min(left.steps().last, right.steps().last)) else {
-    if @spread is not none { fail :unconfirmed(request.steps) }
-
-    longer = if @shorter is some(:left) { right } else { left }
-    return @go_on(@after_agreement(longer, comparison), none, left, right)
-  }
-
-  spread = if @spread is some(earlier) { earlier.refined(seen) } else { seen }
-  if request.wants_values() {
-    if differs_outside_focus(request, comparison) { fail :unconfirmed(request.steps) }
-
-    found = differences(left.values, right.values, request.selection) catch e {
-      fail :too_deep_to_list(request.steps.first, e.example)
+  if spread_so_far(earlier, comparison, left, right) is some(spread) {
+    if left.request.wants_values() {
+      :done(:diverged(@confirmed_divergence(comparison, spread, left, right)))
+    } else {
+      @ask_for(closer_look(left.request, comparison), spread, left, right)
     }
-
-    divergence =
-      confirm(request.steps.first, found, spread, @patterns) else fail :unconfirmed(request.steps)
-    @progress = :done(:diverged(divergence))
+  } else if @request_for_last_steps(comparison, left, right) is some(request) {
+    @ask_for(request, none, left, right)
   } else {
-    @go_on(:replay(closer_look(request, comparison)), spread, left, right)
+    :done(@agreement())
   }
-}
-
-// Whether something differs that the request didn't ask for, as it may if the request came from
-// another search. The focus's parts are the first in every outline, so they keep their numbers.
-fn differs_outside_focus(request: Request, comparison: Comparison) -> Bool {
-  surrounding = Set.of(request.focus.branches.map(branch => branch.parent))
-  comparison.stretches.any(stretch => stretch.differing.any(part => surrounding.has(part)))
 }
 
 // Whether these recordings cover just the two whole runs.
-spec fn Search.ends_like(self, left: Recording, right: Recording) -> Bool {
+spec fn Runs.are_spanned_by(self, left: Recording, right: Recording) -> Bool {
   match @shorter {
     some(:left) => @shared == left.steps() and right.steps().covers(@shared)
     some(:right) => @shared == right.steps() and left.steps().covers(@shared)
@@ -232,41 +226,82 @@ spec fn Search.ends_like(self, left: Recording, right: Recording) -> Bool {
   }
 }
 
-fn Search.go_on(
-  edit self,
-  take progress: Progress,
-  take spread: Spread?,
+// Returns none if nothing has differed yet. Once something has, every replay has to show it.
+fn spread_so_far(
+  earlier: Spread?,
+  comparison: Comparison,
   left: Recording,
   right: Recording,
-) {
-  proved require if progress is :replay(request) {
-    (spread is not none or request.compared().last >= @shared.last)
-      and left.can_check(@steps_for(:left, request))
-      and right.can_check(@steps_for(:right, request))
-  }
-
-  claim identical(@progress, old progress) and @expects_repeat_of(left, right)
-
-  if progress is :replay(request) {
-    @left_print = left.print_over(@steps_for(:left, request))
-    @right_print = right.print_over(@steps_for(:right, request))
-  }
-
-  (@progress, @spread) = (progress, spread)
+) -> Spread? fails SearchError {
+  seen = spread_in(comparison, min(left.steps().last, right.steps().last))
+  coarser = earlier else return seen
+  coarser.refined(seen else fail :unconfirmed(left.request.steps))
 }
 
 // The longer run may have no checkpoint where the shorter one ends. Those steps need a replay,
-// which goes on to its next checkpoint.
-fn Search.after_agreement(self, longer: Recording, comparison: Comparison) -> Progress {
+// which goes on to its next checkpoint. Returns none if every shared step has been compared.
+fn Runs.request_for_last_steps(
+  self,
+  comparison: Comparison,
+  left: Recording,
+  right: Recording,
+) -> Request? {
   next = if comparison.stretches.last() is some(last) { last.steps.last + 1 } else { @shared.first }
-  if next <= @shared.last {
-    compared = Steps { first: next, last: @shared.last }
-    :replay(longer.request.running_on(compared, longer.checkpoint_from(compared.last)))
-  } else if @shorter is some(side) {
-    :done(:ended_early(side, @shared, @patterns))
+  if next > @shared.last { return none }
+
+  longer = if @shorter is some(:left) { right } else { left }
+  compared = Steps { first: next, last: @shared.last }
+  longer.request.running_on(compared, longer.checkpoint_from(compared.last))
+}
+
+fn Runs.agreement(self) -> Outcome {
+  if @shorter is some(side) {
+    :ended_early(side, @shared, @patterns)
   } else {
-    :done(:agreed(@shared, @patterns))
+    :agreed(@shared, @patterns)
   }
+}
+
+// Each side's replay will be checked against its own recording here.
+fn Runs.ask_for(
+  self,
+  take request: Request,
+  take spread: Spread?,
+  left: Recording,
+  right: Recording,
+) -> Stage {
+  proved require left.can_check(@steps_for(:left, request))
+    and right.can_check(@steps_for(:right, request))
+
+  left_print = left.print_over(@steps_for(:left, request)) else panic("no checkpoints to check by")
+  right_print =
+    right.print_over(@steps_for(:right, request)) else panic("no checkpoints to check by")
+  :awaiting(PendingReplay { request, left_print, right_print, spread })
+}
+
+// Compares the values in two recordings of one step.
+fn Runs.confirmed_divergence(
+  self,
+  comparison: Comparison,
+  take spread: Spread,
+  left: Recording,
+  right: Recording,
+) -> Divergence fails SearchError {
+  request = left.request
+  if differs_outside_focus(request, comparison) { fail :unconfirmed(request.steps) }
+
+  found = differences(left.values, right.values, request.selection) catch e {
+    fail :too_deep_to_list(request.steps.first, e.example)
+  }
+
+  confirm(request.steps.first, found, spread, @patterns) else fail :unconfirmed(request.steps)
+}
+
+// Whether something differs that the request didn't ask for, as it may if the request came from
+// another search. The focus's parts are the first in every outline, so they keep their numbers.
+fn differs_outside_focus(request: Request, comparison: Comparison) -> Bool {
+  surrounding = Set.of(request.focus.branches.map(branch => branch.parent))
+  comparison.stretches.any(stretch => stretch.differing.any(part => surrounding.has(part)))
 }
 
 // Asks for the first stretch that differs, and the parts that differ in it. The runs may have
