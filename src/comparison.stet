@@ -1,6 +1,6 @@
 // Lines up two recordings, and finds which parts differed between one checkpoint and the next.
 
-import ./deep { deep_bytes, max_part_bytes, shallow_levels }
+import ./deep { are_too_deep_to_name, without_deep_parts }
 import ./outline { Branch, Outline, root }
 import ./recorder { Recording }
 import ./steps { Steps }
@@ -22,26 +22,15 @@ pub fn compare(left: Recording, right: Recording) -> Comparison {
 
   shared = shared_outline(left.outline, right.outline)
   detailed = compare_parts(shared, left, right)
-  if not detailed.has_too_many_deep_parts() { return detailed }
+  if not are_too_deep_to_name(shared, detailed.differing_parts()) { return detailed }
 
-  // The focus's parts are the first, and they stay, so that the next request is no wider.
-  levels = shared.levels()
-  is_kept = List.filled_by(shared.part_count(), part => {
-    levels[part] <= shallow_levels or part < left.request.focus.part_count()
-  })
-
-  compare_parts(shared.only(is_kept), left, right)
+  compare_parts(without_deep_parts(shared, left.request.focus), left, right)
 }
 
-fn Comparison.has_too_many_deep_parts(self) -> Bool {
-  var differing = Set<Size>(), bytes = 0
-  for stretch in @stretches { differing.extend(stretch.differing) }
-  for part in differing {
-    bytes += deep_bytes(@outline.place(part))
-    if bytes > max_part_bytes { return true }
-  }
-
-  false
+fn Comparison.differing_parts(self) -> Set<Size> {
+  var parts = Set<Size>()
+  for stretch in @stretches { parts.extend(stretch.differing) }
+  parts
 }
 
 fn compare_parts(outline: Outline, left: Recording, right: Recording) -> Comparison {

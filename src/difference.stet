@@ -1,6 +1,6 @@
 // Compares actual values, which is the only way that a divergence is confirmed.
 
-import ./deep { deep_bytes, max_difference_bytes }
+import ./deep { Allowance }
 import ./excerpt { shortened }
 import ./members { members_of }
 import ./place { Place, Segment }
@@ -32,9 +32,7 @@ fn are_different(left: read Value?, right: read Value?) -> Bool {
 // The differences' places would take too much memory. This is one of those differences.
 pub data TooDeepToList { example: Difference }
 
-type Findings { differences: List<Difference> = [], deep_bytes: Int = 0 }
-
-fn Findings.is_over_limit(self) -> Bool { @deep_bytes > max_difference_bytes }
+type Findings { differences: List<Difference> = [], allowance: Allowance }
 
 // Returns the innermost places at which two sets of values differ, in order. The values have to
 // have been cut down by `selection`.
@@ -43,7 +41,7 @@ pub fn differences(
   right: Map<Place, Value>,
   selection: Selection = Selection {},
 ) -> List<Difference> fails TooDeepToList {
-  var found = Findings {}
+  var found = Findings { allowance: Allowance.for_differences() }
   for place, value in left {
     var at = copy place
     collect(selection, edit at, value, right.get(place), edit found)
@@ -56,7 +54,7 @@ pub fn differences(
     collect(selection, edit at, none, value, edit found)
   }
 
-  if found.is_over_limit() { fail TooDeepToList { example: found.differences[0] } }
+  if found.allowance.is_exceeded() { fail TooDeepToList { example: found.differences[0] } }
 
   found.differences.sort_with((a, b) => a.place.is_before(b.place))
   take found.differences
@@ -101,10 +99,10 @@ fn collect(
 
 // Once it's over the limit it adds no more. To fail here would take more stack at each level.
 fn Findings.add_if_different(edit self, place: Place, left: read Value?, right: read Value?) {
-  if @is_over_limit() or not are_different(left, right) { return }
+  if @allowance.is_exceeded() or not are_different(left, right) { return }
 
   @differences.push(Difference { place, left: copy left, right: copy right })
-  @deep_bytes += deep_bytes(place)
+  @allowance.spend_on(place)
 }
 
 fn have_members(a: Value, b: Value) -> Bool {
