@@ -1,7 +1,8 @@
 // Narrows a divergence down, by asking both sides for one replay after another.
 
 import ./comparison { Comparison, Stretch, compare, follow_on }
-import ./difference { Difference, differences }
+import ./difference { Difference }
+import ./findings { differences }
 import ./outcome { Divergence, Outcome, Patterns, Side, confirm }
 import ./pattern { Pattern }
 import ./recorder { Recording }
