@@ -48,14 +48,10 @@ fn collect(
   right: read Value?,
   edit found: Findings,
 ) {
-  if not selection.watches(place) {
-    // A list or record here only leads to watched values, which are shown at their own places.
-    // An unordered collection's items have none, so it's shown whole.
-    if left is some(:unordered(_)) or right is some(:unordered(_)) {
-      found.add_if_different(place, left, right)
-    }
-  } else if not (left is some(a) and right is some(b) and have_members(a, b)) {
-    return found.add_if_different(place, left, right)
+  match approach_to(left, right, selection.watches(place)) {
+    :whole => return found.add_if_different(place, left, right)
+    :whole_and_members => found.add_if_different(place, left, right)
+    :members => {}
   }
 
   lefts = if left is some(value) { members_of(value) } else { [] }
@@ -85,6 +81,17 @@ fn Findings.add_if_different(edit self, place: Place, left: read Value?, right: 
   @allowance.spend_on(place)
 }
 
-fn have_members(a: Value, b: Value) -> Bool {
-  (a is :list(_) and b is :list(_)) or (a is :record(_) and b is :record(_))
+// What to compare of the two values at one place.
+type Approach = whole | members | whole_and_members
+
+fn approach_to(left: read Value?, right: read Value?, is_watched: Bool) -> Approach {
+  match (left, right) {
+    (some(:list(_)), some(:list(_))) | (some(:record(_)), some(:record(_))) => :members
+    _ if is_watched => :whole
+    // The watched values are further in, and an unordered collection has no places to show them at.
+    // The other side's list or record may.
+    (some(:unordered(_)), _) | (_, some(:unordered(_))) => :whole_and_members
+    // These only lead to watched values, which are shown at their own places.
+    else => :members
+  }
 }
