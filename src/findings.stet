@@ -35,7 +35,7 @@ pub fn differences(
 
   if found.allowance.is_exceeded() { fail TooDeepToList { example: found.differences[0] } }
 
-  found.differences.sort_with((a, b) => a.place.is_before(b.place))
+  found.differences.sort_with((a, b) => a.place.sorts_before(b.place))
   take found.differences
 }
 

@@ -1,6 +1,6 @@
 // Finds what a state holds, a level at a time. Whatever is ignored isn't there.
 
-import ./names { precedes }
+import ./names { name_sorts_before }
 import ./place { Segment }
 import ./value { Value }
 
@@ -16,7 +16,7 @@ pub fn members_of(value: Value) -> List<Member> {
     }
     :record(fields) => {
       var order = List.filled_by(fields.size, at => at)
-      order.sort_with((a, b) => precedes(fields[a].0, fields[b].0))
+      order.sort_with((a, b) => name_sorts_before(fields[a].0, fields[b].0))
       for at in order {
         members.push(Member { segment: :field(fields[at].0), value: fields[at].1 })
       }
@@ -66,7 +66,7 @@ pub fn split(take members: List<Member>, segments: [Segment]) -> List<Contents> 
 fn comes_before(member: Member, segment: Segment) -> Bool {
   match (member.segment, segment) {
     (:item(index), :item(first) | :items(first, _)) => index < first
-    (:field(name), :field(first) | :fields(first, _)) => precedes(name, first)
+    (:field(name), :field(first) | :fields(first, _)) => name_sorts_before(name, first)
     else => false
   }
 }

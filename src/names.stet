@@ -4,7 +4,7 @@ part proofs/names
 
 // Numbers come first, by value and then in byte order. All other names follow, in byte order.
 // Requests and recordings hold ranges of names, so any change here is a new format.
-pub fn precedes(a: Str, b: Str) -> Bool {
+pub fn name_sorts_before(a: Str, b: Str) -> Bool {
   match (is_number(a), is_number(b)) {
     (true, true) => if a.size == b.size { a < b } else { number_key(a) < number_key(b) }
     (true, false) => true
@@ -14,13 +14,13 @@ pub fn precedes(a: Str, b: Str) -> Bool {
 }
 
 pub proof fn names_are_in_order(a: Str, b: Str) {
-  claim precedes(a, b) == comes_first(a, b)
+  claim name_sorts_before(a, b) == spec_name_sorts_before(a, b)
 
   if is_numeral(a) and is_numeral(b) { numbers_go_by_value(a, b) }
 }
 
 // README.md's order of names, in terms of numbers of any size.
-pub spec fn comes_first(a: [u8], b: [u8]) -> Bool {
+pub spec fn spec_name_sorts_before(a: [u8], b: [u8]) -> Bool {
   if is_numeral(a) != is_numeral(b) { return is_numeral(a) }
   if is_numeral(a) and value_of(a) != value_of(b) { value_of(a) < value_of(b) } else { a.less(b) }
 }

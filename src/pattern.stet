@@ -1,7 +1,7 @@
 // Patterns that match places in a state, such as units[*].hp. Any place that's printed is one.
 
 import json
-import ./names { precedes }
+import ./names { name_sorts_before }
 import ./place { Place, Segment, word_bytes }
 import ./value { Value }
 
@@ -102,7 +102,7 @@ pub Pattern is StandIn {
 fn is_backward(selector: Selector) -> Bool {
   match selector {
     :segment(:items(first, last)) => first > last
-    :segment(:fields(first, last)) => precedes(last, first)
+    :segment(:fields(first, last)) => name_sorts_before(last, first)
     else => false
   }
 }

@@ -1,6 +1,6 @@
 import random
 import ./place { Place }
-import ./testing/place_model { model_between, model_precedes }
+import ./testing/place_model { model_between, model_name_sorts_before }
 import ./testing/random_values { random_name }
 
 fn selectors_of(text: Str) -> List<Selector> { copy Pattern.parse(text).selectors }
@@ -21,7 +21,8 @@ test selectors_of {
 test "any place that's printed is a pattern for that place" (segments: List<Segment>) {
   text = "{Place { segments }}"
   if segments.any(
-    each => (each is :items(a, b) and a > b) or (each is :fields(c, d) and model_precedes(d, c))
+    each => (each is :items(a, b) and a > b)
+      or (each is :fields(c, d) and model_name_sorts_before(d, c))
   ) {
     expect Pattern.parse(text) fails :backward_range(_)
   } else {
@@ -35,7 +36,7 @@ test "a range has just the names between its ends, unless it's backward" (seed: 
   for first in names {
     for last in names {
       text = "{Place {}.then(:fields(first, last))}"
-      if model_precedes(last, first) {
+      if model_name_sorts_before(last, first) {
         expect Pattern.parse(text) fails :backward_range(_)
         continue
       }

@@ -2,7 +2,9 @@
 
 import bytes { Bytes }
 import json
-import ./names { comes_first, is_numeral, names_are_in_order, precedes, value_of }
+import ./names {
+  is_numeral, name_sorts_before, names_are_in_order, spec_name_sorts_before, value_of,
+}
 
 // The last two are ranges of neighbors, which include both ends.
 pub type Segment =
@@ -24,7 +26,7 @@ pub fn Segment.has_index(self, index: Size) -> Bool {
 pub fn Segment.has_name(self, name: Str) -> Bool {
   match self {
     :field(only) => name == only
-    :fields(first, last) => not precedes(last, name) and not precedes(name, first)
+    :fields(first, last) => not name_sorts_before(last, name) and not name_sorts_before(name, first)
     :item(_) | :items(_, _) => false
   }
 }
@@ -33,7 +35,8 @@ pub proof fn a_range_has_the_names_between(first: Str, last: Str, name: Str) {
   spec is_inside = Segment.fields(first, last).has_name(name)
   spec ends_are_numbers = is_numeral(first) and is_numeral(last)
 
-  claim is_inside == (not comes_first(name, first) and not comes_first(last, name))
+  claim is_inside
+    == (not spec_name_sorts_before(name, first) and not spec_name_sorts_before(last, name))
   claim if ends_are_numbers and is_inside {
     is_numeral(name) and value_of(first) <= value_of(name) <= value_of(last)
   }
@@ -66,14 +69,14 @@ pub fn Place.then(self, segment: Segment) -> Place {
 }
 
 // Orders the places of values, level by level. A place comes before those inside it.
-internal fn Place.is_before(self, other: Place) -> Bool {
+internal fn Place.sorts_before(self, other: Place) -> Bool {
   level = @segments.common_prefix(other.segments).size
   if level == other.segments.size { return false }
   if level == @segments.size { return true }
 
   match (@segments[level], other.segments[level]) {
     (:item(a), :item(b)) => a < b
-    (:field(a), :field(b)) => precedes(a, b)
+    (:field(a), :field(b)) => name_sorts_before(a, b)
     (:item(_), :field(_)) => true
     (:field(_), :item(_)) => false
     else => panic("a value's place has no range")

@@ -5,13 +5,15 @@ part proofs/sieve, proofs/left_out
 import ./pattern { Selector, Slot }
 import ./value { Value, are_same, fields_pair_up, items_pair_up, partner_of_field, partner_of_item }
 
-// Says what to keep of one value. It has the rest of each pattern that has matched on the way to
-// that value, so an empty one covers it.
+// The selectors that a pattern has left, after matching at each level on the way to a value.
+pub type Tail = [Selector]
+
+// Says what to keep of one value, by the tails of the patterns that reach it.
 pub data Sieve {
   // If this is none, all of the value is wanted.
-  wanted: List<[Selector]>?,
+  wanted: List<Tail>?,
   // These win over the wanted ones.
-  unwanted: List<[Selector]>,
+  unwanted: List<Tail>,
   // This is false when sifting for the watched values' surroundings. An unordered collection is
   // never among those: its items have no places of their own, so it's compared as one value.
   keeps_unordered: Bool = true,
@@ -22,26 +24,32 @@ fn Sieve.inside(self, slot: Slot) -> Sieve {
   from self
 
   Sieve {
-    wanted: if @wanted is some(rests) and not covers(rests) { after(rests, slot) } else { none },
-    unwanted: after(@unwanted, slot),
+    wanted: if @wanted is some(tails) and not any_ends_here(tails) {
+      tails_inside(tails, slot)
+    } else {
+      none
+    },
+    unwanted: tails_inside(@unwanted, slot),
     keeps_unordered: @keeps_unordered,
   }
 }
 
-fn after(rests: [[Selector]], slot: Slot) -> List<[Selector]> {
-  from rests
+// Takes each pattern one level down, and drops those that don't match there.
+fn tails_inside(tails: [Tail], slot: Slot) -> List<Tail> {
+  from tails
 
-  rests.filter_map(rest => if rest is [next, ..] and next.matches(slot) { rest[1..] } else { none })
+  tails.filter_map(tail => if tail is [next, ..] and next.matches(slot) { tail[1..] } else { none })
 }
 
-fn covers(rests: [[Selector]]) -> Bool { rests.any(rest => rest.is_empty()) }
+// A pattern that ends at a value has matched it, with everything inside.
+fn any_ends_here(tails: [Tail]) -> Bool { tails.any(tail => tail.is_empty()) }
 
 fn Sieve.wants_all(self) -> Bool {
-  if @wanted is some(rests) { covers(rests) } else { true }
+  if @wanted is some(tails) { any_ends_here(tails) } else { true }
 }
 
 fn Sieve.keeps_nothing(self) -> Bool {
-  covers(@unwanted) or (@wanted is some(rests) and rests.is_empty())
+  any_ends_here(@unwanted) or (@wanted is some(tails) and tails.is_empty())
 }
 
 // Returns what the sieve keeps of a value, if anything. The rest leaves no trace, not even a name,

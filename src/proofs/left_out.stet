@@ -64,12 +64,12 @@ pub proof fn unwanted_values_leave_no_trace(
 }
 
 pub proof fn only_wanted_values_leave_a_trace(a: Value, b: Value, sieve: Sieve) {
-  require sieve.wanted is some(rests) and every rest in rests { agree_under(rest, a, b) }
+  require sieve.wanted is some(tails) and every tail in tails { agree_under(tail, a, b) }
   claim identical(sifted(a, sieve), sifted(b, sieve))
 
   if sieve.wants_all() or sieve.keeps_nothing() { return }
 
-  prove sieve.wanted is some(rests) and agree_under(rests[0], a, b)
+  prove sieve.wanted is some(tails) and agree_under(tails[0], a, b)
   prove every i in 0..member_count(a) { sift_alike_at(a, b, i, sieve) } by {
     only_wanted_values_leave_a_trace(member_at(a, i), member_at(b, i), sieve.inside(slot_at(a, i)))
   }

@@ -4,8 +4,8 @@ part of names
 
 proof fn numbers_go_by_value(a: Str, b: Str) {
   require is_numeral(a) and is_numeral(b)
-  claim if value_of(a) != value_of(b) { precedes(a, b) == (value_of(a) < value_of(b)) }
-  claim if value_of(a) == value_of(b) { precedes(a, b) == (a < b) }
+  claim if value_of(a) != value_of(b) { name_sorts_before(a, b) == (value_of(a) < value_of(b)) }
+  claim if value_of(a) == value_of(b) { name_sorts_before(a, b) == (a < b) }
 
   (x, y) = (a.trim_start_chars("0"), b.trim_start_chars("0"))
   zeros_add_nothing(a, a.size - x.size)

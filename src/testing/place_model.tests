@@ -4,7 +4,7 @@ import ../place { Place, Segment }
 import ../request { Request }
 
 // README.md's order of names. Numbers of one width are in order of value if they're in byte order.
-pub fn model_precedes(a: Str, b: Str) -> Bool {
+pub fn model_name_sorts_before(a: Str, b: Str) -> Bool {
   width = max(a.size, b.size)
   match (is_all_digits(a), is_all_digits(b)) {
     (true, true) => (a.pad_start(width, '0'), a) < (b.pad_start(width, '0'), b)
@@ -17,15 +17,15 @@ pub fn model_precedes(a: Str, b: Str) -> Bool {
 fn is_all_digits(name: Str) -> Bool { name != "" and name.bytes.all(c => "0123456789".has(c)) }
 
 pub fn model_between(first: Str, name: Str, last: Str) -> Bool {
-  not model_precedes(name, first) and not model_precedes(last, name)
+  not model_name_sorts_before(name, first) and not model_name_sorts_before(last, name)
 }
 
 // README.md's order of places.
-pub fn model_is_earlier(a: [Segment], b: [Segment]) -> Bool {
+pub fn model_place_sorts_before(a: [Segment], b: [Segment]) -> Bool {
   match (a.first(), b.first()) {
-    (some(x), some(y)) if x == y => model_is_earlier(a[1..], b[1..])
+    (some(x), some(y)) if x == y => model_place_sorts_before(a[1..], b[1..])
     (some(:item(x)), some(:item(y))) => x < y
-    (some(:field(x)), some(:field(y))) => model_precedes(x, y)
+    (some(:field(x)), some(:field(y))) => model_name_sorts_before(x, y)
     (some(:item(_)), some(:field(_))) | (none, some(_)) => true
     else => false
   }

@@ -3,7 +3,7 @@
 import ../difference { Difference }
 import ../place { Segment }
 import ../value { Value }
-import ./place_model { model_is_earlier }
+import ./place_model { model_place_sorts_before }
 
 pub fn model_same(a: Value, b: Value) -> Bool {
   match (a, b) {
@@ -58,7 +58,7 @@ pub fn matches_model_at(
 ) -> Bool {
   var expected =
     places.flat_map(at => model_differences(value_at(left, at), value_at(right, at), at))
-  expected.sort_with((a, b) => model_is_earlier(a.at, b.at))
+  expected.sort_with((a, b) => model_place_sorts_before(a.at, b.at))
   found.size == expected.size and List.filled_by(found.size, i => i).all(i => {
     found[i].place.segments == expected[i].at
       and shows(found[i].left, expected[i].left)
