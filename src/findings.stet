@@ -3,7 +3,7 @@
 
 import ./deep { Allowance }
 import ./difference { Difference }
-import ./members { members_of }
+import ./members { paired_members }
 import ./place { Place }
 import ./selection { Selection }
 import ./value { Value }
@@ -54,20 +54,9 @@ fn collect(
     :members => {}
   }
 
-  lefts = if left is some(value) { members_of(value) } else { [] }
-  rights = if right is some(value) { members_of(value) } else { [] }
-  var unmatched = Map.of(rights, member => (member.segment, member.value))
-  for member in lefts {
-    place.segments.push(member.segment)
-    collect(selection, edit place, member.value, unmatched.swap_remove(member.segment), edit found)
-    _ = place.segments.pop()
-  }
-
-  for member in rights {
-    if not unmatched.has(member.segment) { continue }
-
-    place.segments.push(member.segment)
-    collect(selection, edit place, none, member.value, edit found)
+  for pair in paired_members(left, right) {
+    place.segments.push(pair.key.segment())
+    collect(selection, edit place, pair.left, pair.right, edit found)
     _ = place.segments.pop()
   }
 }

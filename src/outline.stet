@@ -131,7 +131,7 @@ pub fn Outline.values_in(self, state: Value) -> Map<Place, Value> {
       :missing => {}
       :value(value) => values[place] = without_ignored(value)
       :range(members) => for member in members {
-        values[place.then(member.segment)] = without_ignored(member.value)
+        values[place.then(member.key.segment())] = without_ignored(member.value)
       }
     }
   }
@@ -158,9 +158,9 @@ fn segments_covering(members: [Member]) -> List<Segment> {
   var width = 1
   while members.size > width * fan_out { width *= fan_out }
 
-  members.chunks(width).map(chunk => match (chunk[0].segment, chunk[chunk.size - 1].segment) {
+  members.chunks(width).map(chunk => match (chunk[0].key, chunk[chunk.size - 1].key) {
     (:item(first), :item(last)) if first != last => Segment.items(first, last)
     (:field(first), :field(last)) if first != last => Segment.fields(first, last)
-    (only, _) => only
+    (only, _) => only.segment()
   })
 }

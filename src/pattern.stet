@@ -2,22 +2,25 @@
 
 import json
 import ./names { name_sorts_before }
-import ./place { Place, Segment, word_bytes }
+import ./place { MemberKey, Place, Segment, word_bytes }
 import ./value { Value }
 
 // Matches some of the members of one list, record or unordered collection.
 pub type Selector = segment(Segment) | any_field | any_item
 
-// How a value is held by what's around it.
-pub type Slot = field(Str) | item(Size) | unordered_item
+// An unordered collection's items have no keys.
+pub const unordered_item: MemberKey? = none
 
-pub fn Selector.matches(self, slot: Slot) -> Bool {
-  match (self, slot) {
-    (:segment(segment), :field(name)) => segment.has_name(name)
-    (:segment(segment), :item(index)) => segment.has_index(index)
-    (:any_field, :field(_)) | (:any_item, :item(_) | :unordered_item) => true
-    else => false
+pub fn Selector.matches(self, key: MemberKey?) -> Bool {
+  match self {
+    :segment(segment) => key is some(member) and segment.has(member)
+    :any_field => key is some(:field(_))
+    :any_item => key is some(:item(_)) | none
   }
+}
+
+fn Selector.matches_all_of(self, segment: Segment) -> Bool {
+  @matches(segment.first_key()) and (not segment.is_range() or @matches(segment.last_key()))
 }
 
 pub type Pattern {
@@ -32,13 +35,7 @@ pub fn Pattern.covers(self, place: Place) -> Bool {
   if @selectors.size > place.segments.size { return false }
 
   for level, selector in @selectors {
-    slot: Slot = match place.segments[level] {
-      :field(name) => :field(name)
-      :item(index) => :item(index)
-      :fields(_, _) | :items(_, _) => panic("a value's place has no range")
-    }
-
-    if not selector.matches(slot) { return false }
+    if not selector.matches_all_of(place.segments[level]) { return false }
   }
 
   true
@@ -61,7 +58,7 @@ fn reach_a_value(selectors: [Selector], value: Value) -> Bool {
     :record(fields) =>
       fields.any(((name, field)) => next.matches(:field(name)) and reach_a_value(rest, field))
     :unordered(items) =>
-      next.matches(:unordered_item) and items.any(item => reach_a_value(rest, item))
+      next.matches(unordered_item) and items.any(item => reach_a_value(rest, item))
     else => false
   }
 }

@@ -49,6 +49,12 @@ test "a range has just the names between its ends, unless it's backward" (seed: 
   }
 }
 
+test "a pattern covers a range only if it matches all of it" {
+  pattern = Pattern.parse("[16 to 31]")
+  expect pattern.covers(Place {}.then(:items(16, 31)))
+  expect not pattern.covers(Place {}.then(each(Segment.items(15, 31), :items(16, 32))))
+}
+
 test "a name may have any character" {
   for code in 0..0x3000 {
     name = "a{Char.of(u32(code)) else panic("surrogates come later")}"

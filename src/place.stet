@@ -6,7 +6,28 @@ import ./names {
   is_numeral, name_sorts_before, names_are_in_order, spec_name_sorts_before, value_of,
 }
 
-// The last two are ranges of neighbors, which include both ends.
+// Picks out one member of a record or a list. It borrows the name, so it costs nothing to make.
+pub type MemberKey = field(Str) | item(Size)
+
+// Items come first, by position, and then fields, in the order of names.
+pub fn MemberKey.sorts_before(self, other: MemberKey) -> Bool {
+  match (self, other) {
+    (:item(a), :item(b)) => a < b
+    (:field(a), :field(b)) => name_sorts_before(a, b)
+    (:item(_), :field(_)) => true
+    (:field(_), :item(_)) => false
+  }
+}
+
+pub fn MemberKey.segment(self) -> Segment {
+  match self {
+    :field(name) => :field(name)
+    :item(index) => :item(index)
+  }
+}
+
+// One level of a place that's kept or sent. It has all the members from one key to another, which
+// are the same key unless it's a range.
 pub type Segment =
   | field(Text)
   | item(Size)
@@ -14,6 +35,27 @@ pub type Segment =
   | items(first: Size, last: Size)
 
 pub fn Segment.is_range(self) -> Bool { self is :fields(_, _) | :items(_, _) }
+
+internal fn Segment.first_key(self) -> MemberKey {
+  match self {
+    :field(name) | :fields(name, _) => :field(name)
+    :item(index) | :items(index, _) => :item(index)
+  }
+}
+
+internal fn Segment.last_key(self) -> MemberKey {
+  match self {
+    :field(name) | :fields(_, name) => :field(name)
+    :item(index) | :items(_, index) => :item(index)
+  }
+}
+
+internal fn Segment.has(self, key: MemberKey) -> Bool {
+  match key {
+    :field(name) => @has_name(name)
+    :item(index) => @has_index(index)
+  }
+}
 
 pub fn Segment.has_index(self, index: Size) -> Bool {
   match self {
@@ -68,19 +110,13 @@ pub fn Place.then(self, segment: Segment) -> Place {
   Place { segments }
 }
 
-// Orders the places of values, level by level. A place comes before those inside it.
+// Goes level by level, by first keys. A place comes before those inside it.
 internal fn Place.sorts_before(self, other: Place) -> Bool {
   level = @segments.common_prefix(other.segments).size
   if level == other.segments.size { return false }
   if level == @segments.size { return true }
 
-  match (@segments[level], other.segments[level]) {
-    (:item(a), :item(b)) => a < b
-    (:field(a), :field(b)) => name_sorts_before(a, b)
-    (:item(_), :field(_)) => true
-    (:field(_), :item(_)) => false
-    else => panic("a value's place has no range")
-  }
+  @segments[level].first_key().sorts_before(other.segments[level].first_key())
 }
 
 Place is Shown {

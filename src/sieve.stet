@@ -2,7 +2,8 @@
 
 part proofs/sieve, proofs/left_out
 
-import ./pattern { Selector, Slot }
+import ./pattern { Selector, unordered_item }
+import ./place { MemberKey }
 import ./value { Value, are_same, fields_pair_up, items_pair_up, partner_of_field, partner_of_item }
 
 // The selectors that a pattern has left, after matching at each level on the way to a value.
@@ -20,25 +21,25 @@ pub data Sieve {
 }
 
 // Returns the sieve for one of the value's members.
-fn Sieve.inside(self, slot: Slot) -> Sieve {
+fn Sieve.inside(self, key: MemberKey?) -> Sieve {
   from self
 
   Sieve {
     wanted: if @wanted is some(tails) and not any_ends_here(tails) {
-      tails_inside(tails, slot)
+      tails_inside(tails, key)
     } else {
       none
     },
-    unwanted: tails_inside(@unwanted, slot),
+    unwanted: tails_inside(@unwanted, key),
     keeps_unordered: @keeps_unordered,
   }
 }
 
 // Takes each pattern one level down, and drops those that don't match there.
-fn tails_inside(tails: [Tail], slot: Slot) -> List<Tail> {
+fn tails_inside(tails: [Tail], key: MemberKey?) -> List<Tail> {
   from tails
 
-  tails.filter_map(tail => if tail is [next, ..] and next.matches(slot) { tail[1..] } else { none })
+  tails.filter_map(tail => if tail is [next, ..] and next.matches(key) { tail[1..] } else { none })
 }
 
 // A pattern that ends at a value has matched it, with everything inside.
@@ -87,7 +88,7 @@ pub fn sift(value: Value, sieve: Sieve) -> Value? {
     :unordered(items) => {
       if not sieve.keeps_unordered { return none }
 
-      inside = sieve.inside(:unordered_item)
+      inside = sieve.inside(unordered_item)
       var kept = List<Value>()
       for at, item in items {
         invariant identical(kept, items[..at].filter_map(each => sifted(each, inside)))

@@ -56,7 +56,7 @@ pub proof fn unwanted_values_leave_no_trace(
       selectors[1..],
       member_at(a, i),
       member_at(b, i),
-      sieve.inside(slot_at(a, i)),
+      sieve.inside(key_at(a, i)),
     )
   }
 
@@ -71,7 +71,7 @@ pub proof fn only_wanted_values_leave_a_trace(a: Value, b: Value, sieve: Sieve) 
 
   prove sieve.wanted is some(tails) and agree_under(tails[0], a, b)
   prove every i in 0..member_count(a) { sift_alike_at(a, b, i, sieve) } by {
-    only_wanted_values_leave_a_trace(member_at(a, i), member_at(b, i), sieve.inside(slot_at(a, i)))
+    only_wanted_values_leave_a_trace(member_at(a, i), member_at(b, i), sieve.inside(key_at(a, i)))
   }
 
   members_decide(a, b, sieve)
@@ -93,17 +93,17 @@ spec fn member_at(value: Value, at: Size) -> Value {
   }
 }
 
-spec fn slot_at(value: Value, at: Size) -> Slot {
+spec fn key_at(value: Value, at: Size) -> MemberKey? {
   match value {
     :record(fields) if at < fields.size => :field(fields[at].0)
-    :unordered(_) => :unordered_item
+    :unordered(_) => unordered_item
     else => :item(at)
   }
 }
 
 spec fn sift_alike_at(a: Value, b: Value, at: Size, sieve: Sieve) -> Bool {
-  inside = sieve.inside(slot_at(a, at))
-  slot_at(a, at) == slot_at(b, at)
+  inside = sieve.inside(key_at(a, at))
+  key_at(a, at) == key_at(b, at)
     and identical(sifted(member_at(a, at), inside), sifted(member_at(b, at), inside))
 }
 
@@ -121,7 +121,7 @@ proof fn members_decide(a: Value, b: Value, sieve: Sieve) {
   } else if a is :record(xs) and b is :record(ys) {
     kept_alike(xs, ys, xs.size, each => sifted_field(each, sieve))
   } else if a is :unordered(xs) and b is :unordered(ys) {
-    inside = sieve.inside(:unordered_item)
+    inside = sieve.inside(unordered_item)
     kept_alike(xs, ys, xs.size, item => sifted(item, inside))
   }
 }

@@ -20,7 +20,7 @@ pub spec fn sifted(value: Value, sieve: Sieve) -> Value? {
     :unordered(items) => {
       if not sieve.keeps_unordered { return none }
 
-      inside = sieve.inside(:unordered_item)
+      inside = sieve.inside(unordered_item)
       kept = items.filter_map(item => sifted(item, inside))
       if sieve.wants_all() or kept.size > 0 { :unordered(kept) } else { none }
     }
@@ -66,7 +66,7 @@ pub proof fn sifted_alike(a: Value, b: Value, sieve: Sieve) {
   } else if a is :record(xs) and b is :record(ys) {
     sifted_fields_pair_up(xs, xs.size, ys, sieve)
   } else if a is :unordered(xs) and b is :unordered(ys) {
-    sifted_items_pair_up(xs, xs.size, ys, sieve.inside(:unordered_item))
+    sifted_items_pair_up(xs, xs.size, ys, sieve.inside(unordered_item))
   }
 }
 
