@@ -8,10 +8,7 @@ part proofs/fingerprint
 
 import splitmix { mix }
 import xxh
-import ./value {
-  Value, are_same, differ_only_where_marked, fields_pair_up, items_pair_up,
-  marks_make_no_difference, partner_of_field, partner_of_item,
-}
+import ./value { Value, are_same, fields_pair_up, items_pair_up, partner_of_field, partner_of_item }
 
 pub fn step_seed(step: Size) -> u64 { item_seed(0, step) }
 
@@ -91,17 +88,10 @@ pub spec fn list_sum(items: [Value], count: Int, seed: u64) -> Int {
   list_sum(items, count - 1, seed) + print_of(items[count - 1], item_seed(seed, count - 1))
 }
 
+// A step toward `same_states_are_recorded_alike`, in recorder.stet.
 pub proof fn same_values_have_one_fingerprint(a: Value, b: Value, seed: u64) {
   require are_same(a, b)
   claim fingerprint(a, seed) == fingerprint(b, seed)
 
-  prints_match(a, b, seed)
-}
-
-pub proof fn marked_fields_cause_no_difference(a: Value, b: Value, seed: u64) {
-  require differ_only_where_marked(a, b)
-  claim fingerprint(a, seed) == fingerprint(b, seed)
-
-  marks_make_no_difference(a, b)
   prints_match(a, b, seed)
 }

@@ -79,6 +79,7 @@ pub spec fn fields_pair_up(xs: [(Text, Value)], count: Int, ys: [(Text, Value)])
 
 // Whether two states differ only in ignored contents and in the order of unordered items, at any
 // depth. To reorder a collection and also change something inside it, apply this twice.
+// It's written without `are_same`, since it's a check on that.
 pub spec fn differ_only_where_marked(a: Value, b: Value) -> Bool {
   match a {
     :ignored(_) => b is :ignored(_)
@@ -96,6 +97,9 @@ pub spec fn differ_only_where_marked(a: Value, b: Value) -> Bool {
   }
 }
 
+// This carries SPEC.md's promise that unordered and ignored fields cause no difference. From here,
+// values that are the same are recorded alike, by `same_states_are_recorded_alike`, and are never
+// reported, by the claim on `Difference`.
 pub proof fn marks_make_no_difference(a: Value, b: Value) {
   require differ_only_where_marked(a, b)
   claim are_same(a, b)
