@@ -36,8 +36,7 @@ None.
 - A recording's parts come from the state at its first step. A field that appears later counts
   toward the part around it, which is what the spread then names. With a watch list, a list or
   record appears once it holds something watched, so that part may be `(state)`.
-- Runs of unequal length may need a replay of the shorter one's last steps. The longer side has to
-  go on to its own next checkpoint, and repeat its run that far.
+- When a replay goes past the shorter run's end, it stops at the longer one's next checkpoint.
 - The spread ends at `compared_until`, the last step at which both sides had a checkpoint. The
   printed report names any steps that both runs have after that.
 - Two lists of patterns are the same only if they're spelled and ordered alike.
@@ -46,11 +45,9 @@ None.
   malformed.
 - The tie between two spellings of a number holds at a range's ends too. `(7 to 9)` leaves out `007`
   but has `009`, and `(7 to 007)` is backward.
-- A repeated name is only refused among what's compared.
 - With a watch list, a side is shown as missing wherever it has nothing to compare. If one has an
   unordered collection where the other has a list around watched values, both are shown there, cut
   down, and each of the list's watched values is also shown at its own place.
-- Setting everything aside, with no watch list, isn't a failure. The runs agree.
 - A search that starts from a replay's request knows only those steps, so what never matched, and
   whether there was anything to compare, go by them.
 - A watched value that only appears after the shorter run has ended counts as something to compare.
