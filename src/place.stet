@@ -89,6 +89,7 @@ pub proof fn a_range_has_the_names_between(first: Str, last: Str, name: Str) {
     is_inside
   }
 
+  // The name is compared once with each end.
   names_are_in_order(name, first)
   names_are_in_order(last, name)
 }
